@@ -1,0 +1,19 @@
+# Notes
+
+## Open questions about the spec
+- **What is "simple planar gravity"?** The moon is a point mass with a round surface. Given its
+  orbital period, the planet's tide and the turning frame are added, as in Hill's problem.
+- **Does "halves" mean one axis or all four?** One: each depth halves x, y, vx and vy in turn, so a
+  box has two halves, and four depths make the grid twice as fine.
+- **Does the memory limit count the program itself?** No. It counts everything that grows with the
+  number of boxes, so that the same options stop at the same depth on every machine.
+- **Is stopping at the memory limit a failure?** No. The command says so, and exits with 0.
+
+## Rules that must always hold
+1. Every box that I'm given has a sampled path into a box that I'm given at the same depth.
+2. No box is removed while one of its samples still lands in a box that's kept.
+3. Every box lies inside a survivor from the previous depth.
+4. The order of the hash table, and the number of cores, never change what I'm given.
+5. The search stays within my memory limit. When it gets there I have the last complete depth, and
+   no part of the next.
+6. A path that hits the moon or leaves the region never counts as lingering.
