@@ -1,5 +1,5 @@
 // Write the tool here. `stet doc first tool` has the guide.
 
-import ./keys
+import ./box_table
 
 fn main() {}
