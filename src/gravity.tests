@@ -1,0 +1,109 @@
+import arrays
+import math { tau }
+
+const lone = Moon { gm: 96_200.0, radius: 6200.0, turn_rate: 0.0 }
+const deimos = Moon { ..lone, turn_rate: tau / 109_075.0 }
+const weightless = Moon { gm: 0.0, radius: 1.0, turn_rate: 0.0 }
+
+fn is_near(a: State, b: State, meters: F64, speed: F64) -> Bool {
+  (a[0] - b[0]).hypot(a[1] - b[1]) <= meters and (a[2] - b[2]).hypot(a[3] - b[3]) <= speed
+}
+
+// Hill's equations as a textbook writes them, solved by another method: fourth-order Runge-Kutta.
+fn rates(moon: Moon, state: State) -> State {
+  [x, y, vx, vy] = state
+  n = moon.turn_rate
+  r = x.hypot(y)
+  [
+    vx,
+    vy,
+    -moon.gm * x / r.powi(3) + 2.0 * n * vy + 3.0 * n * n * x,
+    -moon.gm * y / r.powi(3) - 2.0 * n * vx,
+  ]
+}
+
+fn moved(state: State, rate: State, time: F64) -> State {
+  arrays.map([0, 1, 2, 3], i => state[i] + rate[i] * time)
+}
+
+fn runge_kutta(moon: Moon, start: State, seconds: F64, steps: Int) -> State {
+  h = seconds / F64(steps)
+  var state = start
+  for _ in 0..steps {
+    a = rates(moon, state)
+    b = rates(moon, moved(state, a, h / 2.0))
+    c = rates(moon, moved(state, b, h / 2.0))
+    d = rates(moon, moved(state, c, h))
+    state = moved(moved(moved(moved(state, a, h / 6.0), b, h / 3.0), c, h / 3.0), d, h / 6.0)
+  }
+
+  state
+}
+
+test "a circular orbit is a quarter of the way round after a quarter of Kepler's period" {
+  r = 20_000.0
+  speed = (lone.gm / r).sqrt()
+  end = Flight.new(lone, 40_000.0, tau * r / speed / 4.0, 200).end_of([r, 0.0, 0.0, speed])
+  expect end is some(state) and is_near(state, [0.0, r, -speed, 0.0], 1.0, 0.0001)
+}
+
+test "a point at rest at the Hill radius stays there" {
+  hill = (deimos.gm / (3.0 * deimos.turn_rate.powi(2))).cbrt()
+  start = [each(hill, -hill), 0.0, 0.0, 0.0]
+  end = Flight.new(deimos, 40_000.0, 20_000.0, 100).end_of(start)
+  expect end is some(state) and is_near(state, start, 0.1, 0.00001)
+}
+
+test "it agrees with Runge-Kutta, and half the step gives a quarter of the error" {
+  start: State =
+    each([25_000.0, 0.0, 0.0, -3.6], [3000.0, 11_000.0, 3.0, -1.0], [-9000.0, 0.0, 0.3, -2.9])
+  exact = runge_kutta(deimos, start, 20_000.0, 1000)
+  errors = [400, 800].map(steps => {
+    end = Flight.new(deimos, 50_000.0, 20_000.0, steps).end_of(start) else panic("it was lost")
+    expect is_near(end, exact, 10.0, 0.003)
+    (end[0] - exact[0]).hypot(end[1] - exact[1])
+  })
+
+  expect 3.8 < errors[0] / errors[1] < 4.2
+}
+
+test "a path that falls on the moon, or starts in it, is lost" {
+  start: State = each([9000.0, 0.0, 0.0, 0.0], [0.0, 0.0, 0.0, 0.0], [6199.0, 0.0, 5.0, 0.0])
+  expect Flight.new(lone, 1e6, 20_000.0, 100).end_of(start) is none
+}
+
+test "a path that leaves the region is lost, even if it comes back" {
+  start: State = each([10_000.0, 0.0, 0.0, 3.6], [0.0, 10_000.0, 3.6, 0.0])
+  expect Flight.new(lone, 25_000.0, 38_000.0, 200).end_of(start) is some(end)
+    and end[0].hypot(end[1]) < 11_000.0
+  expect Flight.new(lone, 18_000.0, 38_000.0, 200).end_of(start) is none
+}
+
+test "a long step can't jump over the moon" {
+  flight = Flight.new(weightless, 100.0, 1.0, each(1, 2, 3))
+  from = each(-3.0, -17.0, -37.0)
+  expect flight.end_of([from, 0.99, 40.0, 0.0]) is none
+  expect flight.end_of([from, 1.01, 40.0, 0.0]) is not none
+}
+
+test "a path that stops short of the moon, or heads away from it, isn't lost" {
+  flight = Flight.new(weightless, 100.0, 1.0, 1)
+  expect flight.end_of([-41.5, 0.0, 40.0, 0.0]) == [-1.5, 0.0, 40.0, 0.0]
+  expect flight.end_of([1.5, 0.0, 40.0, 0.0]) == [41.5, 0.0, 40.0, 0.0]
+}
+
+test "a lane's result doesn't depend on its place or its neighbors" {
+  flight = Flight.new(deimos, 40_000.0, 10_000.0, 50)
+  starts = List.filled_by(lanes, k => [1200.0 * F64(k), 0.0, 0.1 * F64(k), -3.5])
+  var batch = [[0.0; lanes]; 4]
+  for k, start in starts {
+    for axis in 0..4 { batch[axis][k] = start[axis] }
+  }
+
+  lost = flight.advance(edit batch)
+  expect 0 < lost.count_ones() < lanes
+  for k, start in starts {
+    end: State? = if (lost >> k) & 1 == 1 { none } else { arrays.map(batch, row => row[k]) }
+    expect end == flight.end_of(start)
+  }
+}
