@@ -47,6 +47,9 @@ pub inline fn BoxTable.find(self, key: BoxKey) -> Int? {
   none
 }
 
+// Frees the slots.
+pub fn BoxTable.into_keys(take self) -> List<BoxKey> { take @keys }
+
 // Starts fetching the slot that a later `find` of this key will read first.
 pub inline fn BoxTable.prefetch(self, key: BoxKey) { @slots.prefetch(home_slot(key, @slots.size)) }
 

@@ -9,12 +9,10 @@
 // The work is done in rounds. In each, a thread edits the links of one block of boxes, and only
 // reads which boxes were alive after the last round, so there are no locks.
 import parallel
+import ./gravity { lanes }
 
 const words_per_block = 64
 const block_size = 64 * words_per_block
-
-// Samples cost no more in a batch of this size than one at a time.
-const full_batch = 32
 
 // The destination of a sample that lands in no box, and of a box that has been removed.
 pub const nowhere = u32.max_value()
@@ -72,8 +70,8 @@ fn mend_block(
   var broken = cut_links(edit links, alive[block], alive)
   var probes = List<Probe>()
   while not broken.is_empty() {
-    // When few boxes are left, the batch is filled with samples that may turn out not to be needed.
-    share = u32(max(full_batch / broken.size, 1))
+    // A full batch costs no more than one flight, so when few boxes are left, each tries several.
+    share = u32(max(lanes / broken.size, 1))
     probes.clear()
     for at in broken {
       tried = links[at].tried

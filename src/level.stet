@@ -1,0 +1,89 @@
+// Works out one depth: halves the last depth's survivors, and keeps the halves that linger.
+//
+// Only the survivors are in the hash table. Their halves are numbered, so that the survivor at
+// position p has halves 2p and 2p + 1, and a point is looked up by the parent of its box.
+import ./box_table { BoxTable }
+import ./gravity { Flight, State, lanes }
+import ./keys { BoxKey, Depth }
+import ./pruning { Link, Probe, nowhere }
+import ./region { Region }
+
+pub data Model { region: Region, flight: Flight }
+
+// A box that was kept, with the first of its samples that lands in another.
+pub data Survivor { key: BoxKey, sample: Int, next: BoxKey }
+
+pub type Level {
+  pub readonly depth: Depth,
+  pub readonly survivor_count: Int,
+  parents: List<BoxKey>,
+  links: List<Link>,
+} where links.size == 2 * parents.size
+
+// `parents` are the survivors of the depth before this one. If they're sorted, so is the result.
+pub fn Level.new(model: Model, take parents: List<BoxKey>, depth: Depth, samples: u32) -> Level {
+  claim result.depth == depth and result.parents == old parents
+
+  boxes = BoxTable.new(parents)
+  links = pruning.prune(2 * boxes.keys.size, samples, probes => land(model, boxes, depth, probes))
+  survivor_count = links.count(link => link.target != nowhere)
+  Level { depth, survivor_count, parents: boxes.into_keys(), links }
+}
+
+pub fn Level.half_count(self) -> Size { @links.size }
+
+// Returns none if that half was removed.
+pub inline fn Level.survivor(self, half: Int) -> Survivor? {
+  link = @links[half]
+  if link.target == nowhere { return none }
+  Survivor {
+    key: key_of(@parents, half),
+    sample: Int(link.tried) - 1,
+    next: key_of(@parents, link.target),
+  }
+}
+
+pub fn Level.survivor_keys(self) -> List<BoxKey> {
+  var found = List<BoxKey>()
+  found.reserve_exact(@survivor_count)
+  for half, link in @links {
+    if link.target != nowhere { found.push(key_of(@parents, half)) }
+  }
+
+  found
+}
+
+inline fn key_of(parents: [BoxKey], half: Int) -> BoxKey { keys.half(parents[half / 2], half % 2) }
+
+// Returns the number of the half where each probe lands.
+fn land(model: Model, parents: BoxTable, depth: Depth, probes: [Probe]) -> List<u32> {
+  var targets = List<u32>(), batch = [[0.0; lanes]; 4], landings = List<BoxKey?>()
+  targets.reserve(probes.size)
+  for group in probes.chunks(lanes) {
+    for k, probe in group {
+      start = model.region.sample(key_of(parents.keys, probe.box), depth, probe.sample)
+      for axis in 0..4 { batch[axis][k] = start[axis] }
+    }
+
+    lost = model.flight.advance(edit batch)
+
+    // The table is too large for the cache, so all of the batch's slots are asked for first.
+    landings.clear()
+    for k in 0..group.size {
+      end: State = [batch[0][k], batch[1][k], batch[2][k], batch[3][k]]
+      landing = if (lost >> k) & 1 == 1 { none } else { model.region.locate(end, depth) }
+      if landing is some(key) { parents.prefetch(keys.parent(key)) }
+      landings.push(landing)
+    }
+
+    for landing in landings { targets.push(half_number(parents, landing) else nowhere) }
+  }
+
+  targets
+}
+
+inline fn half_number(parents: BoxTable, landing: BoxKey?) -> u32? {
+  key = try landing
+  position = try parents.find(keys.parent(key))
+  u32(2 * position + keys.side(key))
+}

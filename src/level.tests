@@ -1,0 +1,73 @@
+import math { tau }
+import random
+
+const deimos = gravity.Moon { gm: 96_200.0, radius: 6200.0, turn_rate: tau / 109_075.0 }
+
+// The flights are short and rough, to keep the tests quick.
+const model = Model {
+  region: Region { reach: 30_000.0, speed: 6.0 },
+  flight: Flight.new(deimos, 30_000.0, 2500.0, 4),
+}
+
+fn every_box(depth: Depth) -> List<BoxKey> {
+  List.filled_by(1 << depth, i => u64((1 << depth) + i))
+}
+
+fn Level.survivors(self) -> List<Survivor> {
+  List.filled_by(@half_count(), half => half).filter_map(half => @survivor(half))
+}
+
+// The plain version flies every sample of every half by itself, and keeps the boxes in a Map.
+fn plain_survivors(parents: [BoxKey], depth: Depth, samples: Size) -> List<Survivor> {
+  var landings = Map<BoxKey, List<BoxKey?>>()
+  for key in parents.flat_map(parent => [2 * parent, 2 * parent + 1]) {
+    landings[key] = List.filled_by(samples, number => {
+      model.region.locate(try model.flight.end_of(model.region.sample(key, depth, number)), depth)
+    })
+  }
+
+  loop {
+    var found = List<Survivor>()
+    for key, ends in landings {
+      sample = ends.find_where(end => end is some(next) and landings.has(next)) else continue
+      found.push(Survivor { key, sample, next: ends[sample] else panic("it was just found") })
+    }
+
+    if found.size == landings.size { return found }
+    kept = Set.of(found.map(survivor => survivor.key))
+    landings.retain((key, _) => kept.has(key))
+  }
+}
+
+test "it agrees with the plain version" {
+  samples = each(1, 2, 5)
+  var parents = every_box(5)
+  for depth in 6..=10 {
+    level = Level.new(model, parents, depth, u32(samples))
+    expected = plain_survivors(parents, depth, samples)
+    expect level.survivors() == expected
+    expect level.survivor_count == expected.size and 0 < expected.size < level.half_count()
+    parents = level.survivor_keys()
+    expect parents == expected.map(survivor => survivor.key)
+  }
+}
+
+// Shuffling changes the slots that keys collide in, the block that each box is in, and the order in
+// which boxes are visited.
+test "the table's order doesn't change the survivors or their paths" {
+  var parents = every_box(12), rng = random.new(each(1, 2))
+  expected = Level.new(model, parents, 13, 2).survivors()
+  expect expected.size > 500
+  rng.shuffle(edit parents)
+  expect Level.new(model, parents, 13, 2).survivors().sorted_by(survivor => survivor.key)
+    == expected
+}
+
+test "a path into a box that didn't survive the last depth is no help" {
+  whole = Level.new(model, every_box(7), 8, 4).survivors()
+  mover =
+    whole.first_where(survivor => survivor.next / 2 != survivor.key / 2) else panic("none move")
+  alone = Level.new(model, [mover.key / 2], 8, 4).survivors()
+  expect alone == plain_survivors([mover.key / 2], 8, 4)
+  expect not alone.has(mover)
+}
