@@ -8,18 +8,20 @@ import ./keys { BoxKey }
 const empty: u32 = 0
 const prefetch_distance = 16
 
-// A box takes its key, and two slots, since half of the slots are left empty.
-pub const bytes_per_box = 8 + 2 * 4
-
 // A slot is either empty, or one more than a position in `keys`.
 pub type BoxTable { pub readonly keys: List<BoxKey>, slots: List<u32> } where slots.size > 0
+
+pub fn bytes_needed(key_count: Size) -> Int { 8 * key_count + 4 * slots_for(key_count) }
+
+// Over half of the slots are left empty, so a search soon reaches one.
+fn slots_for(key_count: Size) -> Int { 2 * key_count + 1 }
 
 // The keys keep their order.
 pub fn BoxTable.new(take keys: List<BoxKey>) -> BoxTable {
   require keys.size < 1 << 32
   claim result.keys == old keys
 
-  var slots = List.filled(2 * keys.size + 1, empty)
+  var slots = List.filled(slots_for(keys.size), empty)
   for position, key in keys {
     if keys.get(position + prefetch_distance) is some(later) {
       slots.prefetch(home_slot(later, slots.size))

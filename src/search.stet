@@ -1,0 +1,53 @@
+// Goes down one depth at a time, until it's deep enough, nothing is left or memory runs out.
+import ./box_table
+import ./keys { BoxKey, Depth }
+import ./level { Level, Model }
+import ./pruning
+
+// A large box holds many kinds of path, and losing it would lose them all. So above this depth,
+// each box gets all the samples of the boxes that it holds at this one.
+const fine_depth = 16
+
+pub type FinalDepth = Int where 1 <= it <= keys.max_depth
+pub type Samples = Int where 1 <= it <= 4096
+
+// The least is room for depth 1. The most is as much as boxes with 32-bit numbers can fill.
+pub type Memory = Int where 4096 <= it <= 64 << 30
+
+pub data Plan { model: Model, final_depth: FinalDepth, samples: Samples, memory: Memory }
+
+pub type Ending = deep_enough | nothing_left | memory_limit(bytes_needed: Int)
+
+// Calls `report` with each depth once it's complete, and for the last, with why it's the last.
+pub fn run<E>(plan: Plan, report: fn(Level, Ending?) fails E) {
+  var parents: List<BoxKey> = [keys.whole_region]
+  for depth in 1..=plan.final_depth {
+    level = Level.new(plan.model, parents, depth, samples_at(depth, plan.samples))
+    ending = ending_after(plan, depth, level.survivor_count)
+    report(level, ending)
+    if ending is not none { return }
+
+    // Beside this level, the new list takes no more than the larger of the two depths' tables, so
+    // this is within the limit too.
+    parents = level.survivor_keys()
+  }
+}
+
+// This only looks at counts, and never at the allocator, so every run stops at the same depth.
+fn ending_after(plan: Plan, depth: Depth, survivor_count: Size) -> Ending? {
+  claim (result is none)
+    == (survivor_count > 0
+      and depth < plan.final_depth
+      and bytes_to_halve(survivor_count) <= plan.memory)
+
+  if survivor_count == 0 { return :nothing_left }
+  if depth >= plan.final_depth { return :deep_enough }
+  needed = bytes_to_halve(survivor_count)
+  if needed > plan.memory { :memory_limit(needed) } else { none }
+}
+
+fn bytes_to_halve(survivor_count: Size) -> Int {
+  box_table.bytes_needed(survivor_count) + pruning.bytes_needed(2 * survivor_count)
+}
+
+fn samples_at(depth: Depth, samples: Samples) -> u32 { u32(samples << max(fine_depth - depth, 0)) }

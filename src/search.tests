@@ -1,0 +1,63 @@
+import math { tau }
+import ./gravity { Flight, Moon }
+import ./region { Region }
+
+const deimos = Moon { gm: 96_200.0, radius: 6200.0, turn_rate: tau / 109_075.0 }
+
+const rough = Plan {
+  model: Model {
+    region: Region { reach: 30_000.0, speed: 6.0 },
+    flight: Flight.new(deimos, 30_000.0, 2500.0, 2),
+  },
+  final_depth: 7,
+  samples: 1,
+  memory: 1 << 20,
+}
+
+data Report { depth: Int, survivors: List<BoxKey>, ending: Ending? }
+
+fn reports_of(chosen: Plan) -> List<Report> {
+  var reports = List<Report>()
+  run(chosen, (level, ending) => {
+    reports.push(Report { depth: level.depth, survivors: level.survivor_keys(), ending })
+  })
+
+  reports
+}
+
+test "each depth is reported in turn, and lies inside the one before" {
+  reports = reports_of(rough)
+  expect reports.map(report => report.depth) == [1, 2, 3, 4, 5, 6, 7]
+  expect reports[..6].all(report => report.ending is none) and reports[6].ending == :deep_enough
+  for i in 1..reports.size {
+    expect reports[i].survivors.is_sorted()
+    expect reports[i].survivors.all(key => reports[i - 1].survivors.has(key / 2))
+  }
+}
+
+test "at the memory limit it ends with a complete depth, and one more byte goes a depth further" {
+  full = reports_of(Plan { ..rough, final_depth: 9 })
+  needed = bytes_to_halve(full[7].survivors.size)
+  expect reports_of(Plan { ..rough, final_depth: 9, memory: needed }) == full
+  expect reports_of(Plan { ..rough, final_depth: 9, memory: needed - 1 })
+    == full[..7] + [Report { ..full[7], ending: :memory_limit(needed) }]
+}
+
+test "it stops when nothing is left" {
+  inside_moon = Model {
+    region: Region { reach: 1000.0, speed: 6.0 },
+    flight: Flight.new(deimos, 1000.0, 2500.0, 1),
+  }
+
+  expect reports_of(Plan { ..rough, model: inside_moon })
+    == [Report { depth: 1, survivors: [], ending: :nothing_left }]
+}
+
+test "large boxes get more samples" {
+  expect [1, 15, 16, 17, 60].map(depth => samples_at(depth, 3)) == [3 << 15, 6, 3, 3, 3]
+}
+
+test "the least memory holds depth 1, and the most can't run out of box numbers" {
+  expect bytes_to_halve(1) <= 4096
+  expect bytes_to_halve(Int(pruning.nowhere) / 2) > 64 << 30
+}
