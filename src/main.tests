@@ -1,0 +1,65 @@
+// These tests run the real main on a simulated machine.
+import server/scenarios { CommandResult, run_command }
+
+const moon = "--gm 96200 --radius 6200 --reach 32000"
+
+// The flights are short and rough, to keep the tests quick.
+const rough = "{moon} --speed 8 --flight 40m --steps 2 --samples 1"
+const rough_heading = "speeds up to 8 m/s, flights of 2400 s in 2 steps\n"
+
+fn with_tool(scene: fn()) { scenarios.run(main, autostart: false, scene) }
+
+test "it prints each depth's boxes, and counts them on standard error" with scenarios {
+  with_tool(() => {
+    expect run_command("{rough} --depth 2") == CommandResult {
+      stdout: "1,2\n1,3\n2,4\n2,5\n2,6\n2,7\n",
+      stderr: "{rough_heading}depth 1: kept 2 of 2 boxes\ndepth 2: kept 4 of 4 boxes\n",
+    }
+  })
+}
+
+test "at the memory limit it gives what a shallower run would, and says why" with scenarios {
+  with_tool(() => {
+    limited = run_command("{rough} --memory 4K")
+    shallow = run_command("{rough} --depth 7")
+    expect limited == CommandResult {
+      stdout: shallow.stdout,
+      stderr: "{shallow.stderr}stopped at the memory limit: depth 7 is complete, and depth 8 needs --memory 5140\n",
+    }
+  })
+}
+
+test "it says when nothing lingers" with scenarios {
+  with_tool(() => {
+    // Nothing this slow can stay off the moon.
+    result = run_command(
+      "--gm 96200 --radius 6200 --reach 7000 --speed 0.1 --flight 1h --steps 4 --samples 1"
+    )
+    expect result.exit_code == 0 and result.stdout == ""
+    expect result.stderr.ends_with("depth 1: kept 0 of 2 boxes\nstopped: no box lingers\n")
+  })
+}
+
+table BadLine  | arguments: Text                | complaint: Str {
+  no_moon      | "--reach 5 --radius 1"         | "--gm is needed"
+  negative     | "--gm -1 --radius 1 --reach 5" | "--gm: has to be from 1e-12 to 1e24"
+  still        | "{moon} --speed 0"             | "--speed: has to be from 1e-12 to 1e24"
+  not_a_number | "{moon} --speed nan"           | "--speed has to be a number"
+  inside_moon  | "--gm 1 --radius 5 --reach 5"  | "--reach has to be above --radius"
+  no_period    | "{moon} --period 0s"           | "--period: has to be more than 0"
+  no_steps     | "{moon} --steps 0"             | "--steps must be at least 1"
+  no_samples   | "{moon} --samples 0"           | "--samples must be 1 to 4096"
+  too_deep     | "{moon} --depth 61"            | "--depth must be 1 to 60"
+  tiny_memory  | "{moon} --memory 4095"         | "--memory has to be a size from 4K to 64G"
+  huge_memory  | "{moon} --memory 65G"          | "--memory has to be a size from 4K to 64G"
+  odd_memory   | "{moon} --memory lots"         | "--memory has to be a size from 4K to 64G"
+}
+
+test "a bad command line is refused with its reason" with scenarios {
+  line = each(BadLine.all)
+  with_tool(() => {
+    result = run_command(line.arguments)
+    expect result.exit_code == 2 and result.stdout == ""
+    expect result.stderr.contains(line.complaint)
+  })
+}

@@ -1,0 +1,86 @@
+// The command line, and the search that it asks for.
+import cli
+import math { tau }
+import settings
+import ./gravity { Flight, Moon }
+import ./level { Model }
+import ./region { Region }
+import ./search { FinalDepth, Memory, Plan, Samples }
+
+// Within this range, and with a reach of at most a billion radii, no number in a flight overflows.
+type Amount = F64 where 1e-12 <= it <= 1e24, "has to be from 1e-12 to 1e24"
+type Span = Duration where it > 0s, "has to be more than 0"
+type Steps = Int where it >= 1
+
+// Maps where trajectories may linger near a small moon.
+pub data Options {
+  gm: Amount,              // the moon's gravitational parameter, in m^3/s^2
+  radius: Amount,          // the moon's radius, in m
+  period: Span?,           // the moon's orbital period, which adds its planet's tide
+  reach: Amount,           // paths have to keep x and y within this many m of 0
+  speed: Amount?,          // the largest vx and vy, in m/s (default: about escape speed)
+  flight: Span?,           // how long a sample is flown (default: a quarter orbit at --reach)
+  steps: Steps?,           // steps in a flight (default: enough to skim the surface)
+  samples: Samples = 16,   // sample points in a box
+  depth: FinalDepth = 20,  // how many times to halve the boxes
+  memory: Text = "1G",     // the most memory for boxes, from 4K to 64G
+} where radius < reach <= 1e9 * radius, "--reach has to be above --radius, and at most 1e9 times it"
+
+pub Options is cli.Cli {
+  gm as "--gm GM",
+  radius as "--radius METERS",
+  reach as "--reach METERS",
+  speed as "--speed SPEED",
+  memory as "--memory SIZE"
+}
+
+pub table Mistake | message: LogLine {
+  bad_memory      | "--memory has to be a size from 4K to 64G, such as 500M"
+  too_many_steps  | "--flight is too long to count its steps"
+}
+
+pub fn Options.plan(self) -> Plan {
+  bytes = settings.SizeBase.binary.parse_size(@memory) else fail Mistake.bad_memory
+  Plan {
+    model: Model {
+      region: Region { reach: @reach, speed: @top_speed() },
+      flight: Flight.new(@moon(), @reach, @flight_seconds(), @step_count()),
+    },
+    final_depth: @depth,
+    samples: @samples,
+    memory: Memory.of(bytes) else fail Mistake.bad_memory,
+  }
+}
+
+// Gives the values that may have been chosen by default, so that a run can be repeated.
+pub fn Options.describe(self) -> Text {
+  "speeds up to {@top_speed()} m/s, flights of {@flight_seconds()} s in {@step_count()} steps"
+}
+
+fn Options.moon(self) -> Moon {
+  turn_rate = if @period is some(period) { tau / period.float_seconds() } else { 0.0 }
+  Moon { gm: @gm, radius: @radius, turn_rate }
+}
+
+fn Options.escape_speed(self) -> F64 { (2.0 * @gm / @radius).sqrt() }
+
+// The default has room for any orbit that's bound to the moon, and for the retrograde ones that
+// circle it at the edge of the region while they follow the planet.
+fn Options.top_speed(self) -> F64 {
+  @speed else @escape_speed().hypot(2.0 * @moon().turn_rate * @reach)
+}
+
+// The default is a whole number of seconds.
+fn Options.flight_seconds(self) -> F64 {
+  if @flight is some(flight) { return flight.float_seconds() }
+  orbit_rate = (@gm / @reach.powi(3)).sqrt().hypot(@moon().turn_rate)
+  (tau / orbit_rate / 4.0).ceil()
+}
+
+// By default, a path at escape speed moves an eighth of the moon's radius in a step, and the frame
+// turns by under 2 degrees.
+fn Options.step_count(self) -> Int {
+  if @steps is some(steps) { return steps }
+  steps_per_second = max(8.0 * @escape_speed() / @radius, 32.0 * @moon().turn_rate)
+  (steps_per_second * @flight_seconds()).ceil().to_int(1) else fail Mistake.too_many_steps
+}
