@@ -8,7 +8,6 @@
 //
 // They're solved by Boris's leapfrog, which is reversible and keeps volumes, so an orbit doesn't
 // spiral in or out because of the method.
-import arrays
 import cpu/simd512
 
 // A step is one long chain of operations, so it takes several vectors to keep the processor busy.
@@ -20,13 +19,34 @@ pub data Moon { gm: F64, radius: F64, turn_rate: F64 }
 // x, y, vx and vy.
 pub type State = [F64; 4]
 
-// The same four numbers for each lane.
-pub type Batch = [[F64; lanes]; 4]
+pub type Row = [F64; lanes]
+
+// A point in each lane.
+pub data Batch {
+  x: Row = [0.0; lanes],
+  y: Row = [0.0; lanes],
+  vx: Row = [0.0; lanes],
+  vy: Row = [0.0; lanes],
+}
+
+pub inline fn Batch.get(self, lane: Int) -> State { [@x[lane], @y[lane], @vx[lane], @vy[lane]] }
+
+pub inline fn Batch.set(edit self, lane: Int, point: State) {
+  (@x[lane], @y[lane], @vx[lane], @vy[lane]) = (point[0], point[1], point[2], point[3])
+}
+
+inline fn Batch.scale(edit self, length: F64, speed: F64) {
+  for k in 0..lanes {
+    (@x[k], @y[k]) = (@x[k] * length, @y[k] * length)
+    (@vx[k], @vy[k]) = (@vx[k] * speed, @vy[k] * speed)
+  }
+}
 
 // In a flight, the unit of length is the moon's radius, and the unit of time is a step.
 pub type Flight {
   steps: Int,
-  units: State,
+  length_unit: F64,
+  speed_unit: F64,
   reach: F64,
   half_gm: F64,
   half_tide: F64,
@@ -43,7 +63,8 @@ pub fn Flight.new(moon: Moon, reach: F64, seconds: F64, steps: Int) -> Flight {
   speed_unit = moon.radius / step
   Flight {
     steps,
-    units: [moon.radius, moon.radius, speed_unit, speed_unit],
+    length_unit: moon.radius,
+    speed_unit,
     reach: reach / moon.radius,
     half_gm: 0.5 * moon.gm / (moon.radius * speed_unit * speed_unit),
     half_tide: 1.5 * turn * turn,
@@ -57,11 +78,8 @@ pub fn Flight.new(moon: Moon, reach: F64, seconds: F64, steps: Int) -> Flight {
 pub simd fn Flight.advance(self, edit batch: Batch) -> u32 {
   simd512.enable()
 
-  var rows = copy batch, lost = [u64(0); lanes]
-  for axis in 0..4 {
-    for k in 0..lanes { rows[axis][k] /= @units[axis] }
-  }
-
+  var rows = batch, lost = [u64(0); lanes]
+  rows.scale(1.0 / @length_unit, 1.0 / @speed_unit)
   @drift(edit rows, edit lost, 0.0)  // This only tests the starting points.
   @drift(edit rows, edit lost, 0.5)
   for _ in 1..@steps {
@@ -71,10 +89,8 @@ pub simd fn Flight.advance(self, edit batch: Batch) -> u32 {
 
   @kick(edit rows)
   @drift(edit rows, edit lost, 0.5)
-
-  for axis in 0..4 {
-    for k in 0..lanes { batch[axis][k] = rows[axis][k] * @units[axis] }
-  }
+  rows.scale(@length_unit, @speed_unit)
+  batch = rows
 
   var mask: u32 = 0
   for k in 0..lanes {
@@ -87,7 +103,7 @@ pub simd fn Flight.advance(self, edit batch: Batch) -> u32 {
 // Applies half of a step's pull, turns the velocity by the Coriolis force, and applies the rest.
 inline fn Flight.kick(self, edit rows: Batch) {
   for k in 0..lanes {
-    (x, y) = (rows[0][k], rows[1][k])
+    (x, y) = (rows.x[k], rows.y[k])
 
     // In double precision, the root and the division take as long as all the rest of a step. The
     // error here is about one part in ten million of the pull, which is far below the method's own.
@@ -95,17 +111,17 @@ inline fn Flight.kick(self, edit rows: Batch) {
     pull = @half_gm * F64(1.0 / (r_squared * r_squared.sqrt()))
 
     (ax, ay) = ((@half_tide - pull) * x, -pull * y)
-    (vx, vy) = (rows[2][k] + ax, rows[3][k] + ay)
-    rows[2][k] = @turn_cos.mul_add(vx, @turn_sin.mul_add(vy, ax))
-    rows[3][k] = @turn_cos.mul_add(vy, (-@turn_sin).mul_add(vx, ay))
+    (vx, vy) = (rows.vx[k] + ax, rows.vy[k] + ay)
+    rows.vx[k] = @turn_cos.mul_add(vx, @turn_sin.mul_add(vy, ax))
+    rows.vy[k] = @turn_cos.mul_add(vy, (-@turn_sin).mul_add(vx, ay))
   }
 }
 
 // Moves in a straight line. The whole line is tested, so a fast path can't jump over the moon.
 inline fn Flight.drift(self, edit rows: Batch, edit lost: [u64; lanes], time: F64) {
   for k in 0..lanes {
-    (dx, dy) = (rows[2][k] * time, rows[3][k] * time)
-    (x, y) = (rows[0][k] + dx, rows[1][k] + dy)
+    (dx, dy) = (rows.vx[k] * time, rows.vy[k] * time)
+    (x, y) = (rows.x[k] + dx, rows.y[k] + dy)
     clearance = x.mul_add(x, y * y) - 1.0
     outward = x.mul_add(dx, y * dy)
     length_squared = dx.mul_add(dx, dy * dy)
@@ -113,14 +129,14 @@ inline fn Flight.drift(self, edit rows: Batch, edit lost: [u64; lanes], time: F6
     crossed_moon = passed_closest & (clearance * length_squared <= outward * outward)
     is_outside = (x.abs() > @reach) | (y.abs() > @reach)
     lost[k] = if (clearance <= 0.0) | crossed_moon | is_outside { 1 } else { lost[k] }
-    rows[0][k] = x
-    rows[1][k] = y
+    rows.x[k] = x
+    rows.y[k] = y
   }
 }
 
 // Flies one point by itself. Returns none if it's lost.
 pub fn Flight.end_of(self, start: State) -> State? {
-  var batch = arrays.map(start, value => [value; lanes])
-  if @advance(edit batch) & 1 != 0 { return none }
-  arrays.map(batch, row => row[0])
+  var batch = Batch {}
+  batch.set(0, start)
+  if @advance(edit batch) & 1 == 1 { none } else { batch.get(0) }
 }

@@ -95,15 +95,13 @@ test "a path that stops short of the moon, or heads away from it, isn't lost" {
 test "a lane's result doesn't depend on its place or its neighbors" {
   flight = Flight.new(deimos, 40_000.0, 10_000.0, 50)
   starts = List.filled_by(lanes, k => [1200.0 * F64(k), 0.0, 0.1 * F64(k), -3.5])
-  var batch = [[0.0; lanes]; 4]
-  for k, start in starts {
-    for axis in 0..4 { batch[axis][k] = start[axis] }
-  }
+  var batch = Batch {}
+  for k, start in starts { batch.set(k, start) }
 
   lost = flight.advance(edit batch)
   expect 0 < lost.count_ones() < lanes
   for k, start in starts {
-    end: State? = if (lost >> k) & 1 == 1 { none } else { arrays.map(batch, row => row[k]) }
+    end: State? = if (lost >> k) & 1 == 1 { none } else { batch.get(k) }
     expect end == flight.end_of(start)
   }
 }

@@ -3,7 +3,7 @@
 // Only the survivors are in the hash table. Their halves are numbered, so that the survivor at
 // position p has halves 2p and 2p + 1, and a point is looked up by the parent of its box.
 import ./box_table { BoxTable }
-import ./gravity { Flight, State, lanes }
+import ./gravity { Batch, Flight, lanes }
 import ./keys { BoxKey, Depth }
 import ./pruning { Link, Probe, nowhere }
 import ./region { Region }
@@ -57,12 +57,11 @@ inline fn key_of(parents: [BoxKey], half: Int) -> BoxKey { keys.half(parents[hal
 
 // Returns the number of the half where each probe lands.
 fn land(model: Model, parents: BoxTable, depth: Depth, probes: [Probe]) -> List<u32> {
-  var targets = List<u32>(), batch = [[0.0; lanes]; 4], landings = List<BoxKey?>()
+  var targets = List<u32>(), batch = Batch {}, landings = List<BoxKey?>()
   targets.reserve(probes.size)
   for group in probes.chunks(lanes) {
     for k, probe in group {
-      start = model.region.sample(key_of(parents.keys, probe.box), depth, probe.sample)
-      for axis in 0..4 { batch[axis][k] = start[axis] }
+      batch.set(k, model.region.sample(key_of(parents.keys, probe.box), depth, probe.sample))
     }
 
     lost = model.flight.advance(edit batch)
@@ -70,8 +69,7 @@ fn land(model: Model, parents: BoxTable, depth: Depth, probes: [Probe]) -> List<
     // The table is too large for the cache, so all of the batch's slots are asked for first.
     landings.clear()
     for k in 0..group.size {
-      end: State = [batch[0][k], batch[1][k], batch[2][k], batch[3][k]]
-      landing = if (lost >> k) & 1 == 1 { none } else { model.region.locate(end, depth) }
+      landing = if (lost >> k) & 1 == 1 { none } else { model.region.locate(batch.get(k), depth) }
       if landing is some(key) { parents.prefetch(keys.parent(key)) }
       landings.push(landing)
     }
