@@ -5,13 +5,21 @@ import cli
 import io
 import ./level { Level }
 import ./options { Options }
-import ./search { Ending }
+import ./output { Format }
+import ./search { Ending, Plan }
 
-fn report(level: Level, ending: Ending?) {
-  io.with_stdout(add => {
-    for key in level.survivor_keys() { add("{level.depth},{key}\n") }
+fn print_search(plan: Plan, format: Format, is_last_only: Bool) {
+  io.with_stdout(add => add(format.header))
+  search.run(plan, (level, ending) => {
+    if not is_last_only or ending is not none {
+      io.with_stdout(add => output.write(level, plan.model.region, format, add))
+    }
+
+    print_progress(level, ending)
   })
+}
 
+fn print_progress(level: Level, ending: Ending?) {
   io.print_error("depth {level.depth}: kept {level.survivor_count} of {level.half_count()} boxes")
   match ending {
     some(:nothing_left) => io.print_error("stopped: no box lingers")
@@ -29,6 +37,9 @@ fn main() -> u8 {
   }
 
   io.print_error(description)
-  search.run(plan, report) catch e { return io.report(1, "linger: the output is incomplete: {e}") }
+  print_search(plan, options.format, options.last) catch e {
+    return io.report(1, "linger: the output is incomplete: {e}")
+  }
+
   0
 }

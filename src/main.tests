@@ -12,7 +12,16 @@ fn with_tool(scene: fn()) { scenarios.run(main, autostart: false, scene) }
 test "it prints each depth's boxes, and counts them on standard error" with scenarios {
   with_tool(() => {
     expect run_command("{rough} --depth 2") == CommandResult {
-      stdout: "1,2\n1,3\n2,4\n2,5\n2,6\n2,7\n",
+      stdout: """
+        depth,key,x_min,x_max,y_min,y_max,vx_min,vx_max,vy_min,vy_max
+        1,2,-32000,0,-32000,32000,-8,8,-8,8
+        1,3,0,32000,-32000,32000,-8,8,-8,8
+        2,4,-32000,0,-32000,0,-8,8,-8,8
+        2,5,-32000,0,0,32000,-8,8,-8,8
+        2,6,0,32000,-32000,0,-8,8,-8,8
+        2,7,0,32000,0,32000,-8,8,-8,8
+
+        """,
       stderr: "{rough_heading}depth 1: kept 2 of 2 boxes\ndepth 2: kept 4 of 4 boxes\n",
     }
   })
@@ -29,13 +38,23 @@ test "at the memory limit it gives what a shallower run would, and says why" wit
   })
 }
 
+test "--last prints only the last complete depth, however the search ends" with scenarios {
+  with_tool(() => {
+    every_depth = run_command("{rough} --format keys --depth 7").stdout.lines()
+    expected = ["depth,key"] + every_depth.filter(line => line.starts_with("7,"))
+    expect expected.size > 100
+    expect run_command("{rough} --format keys --last --depth 7").stdout.lines() == expected
+    expect run_command("{rough} --format keys --last --memory 4K").stdout.lines() == expected
+  })
+}
+
 test "it says when nothing lingers" with scenarios {
   with_tool(() => {
     // Nothing this slow can stay off the moon.
     result = run_command(
       "--gm 96200 --radius 6200 --reach 7000 --speed 0.1 --flight 1h --steps 4 --samples 1"
     )
-    expect result.exit_code == 0 and result.stdout == ""
+    expect result.exit_code == 0 and result.stdout == Format.boxes.header
     expect result.stderr.ends_with("depth 1: kept 0 of 2 boxes\nstopped: no box lingers\n")
   })
 }

@@ -4,6 +4,7 @@ import math { tau }
 import settings
 import ./gravity { Flight, Moon }
 import ./level { Model }
+import ./output { Format }
 import ./region { Region }
 import ./search { FinalDepth, Memory, Plan, Samples }
 
@@ -14,16 +15,18 @@ type Steps = Int where it >= 1
 
 // Maps where trajectories may linger near a small moon.
 pub data Options {
-  gm: Amount,              // the moon's gravitational parameter, in m^3/s^2
-  radius: Amount,          // the moon's radius, in m
-  period: Span?,           // the moon's orbital period, which adds its planet's tide
-  reach: Amount,           // paths have to keep x and y within this many m of 0
-  speed: Amount?,          // the largest vx and vy, in m/s (default: about escape speed)
-  flight: Span?,           // how long a sample is flown (default: a quarter orbit at --reach)
-  steps: Steps?,           // steps in a flight (default: enough to skim the surface)
-  samples: Samples = 16,   // sample points in a box
-  depth: FinalDepth = 20,  // how many times to halve the boxes
-  memory: Text = "1G",     // the most memory for boxes, from 4K to 64G
+  gm: Amount,               // the moon's gravitational parameter, in m^3/s^2
+  radius: Amount,           // the moon's radius, in m
+  period: Span?,            // the moon's orbital period, which adds its planet's tide
+  reach: Amount,            // paths have to keep x and y within this many m of 0
+  speed: Amount?,           // the largest vx and vy, in m/s (default: about escape speed)
+  flight: Span?,            // how long a sample is flown (default: a quarter orbit at --reach)
+  steps: Steps?,            // steps in a flight (default: enough to skim the surface)
+  samples: Samples = 16,    // sample points in a box
+  depth: FinalDepth = 20,   // how many times to halve the boxes
+  memory: Text = "1G",      // the most memory for boxes, from 4K to 64G
+  format: Format = :boxes,  // print each box's edges, a path from it, or just its key
+  last: Bool,               // print only the last complete depth
 } where radius < reach <= 1e9 * radius, "--reach has to be above --radius, and at most 1e9 times it"
 
 pub Options is cli.Cli {
@@ -31,7 +34,8 @@ pub Options is cli.Cli {
   radius as "--radius METERS",
   reach as "--reach METERS",
   speed as "--speed SPEED",
-  memory as "--memory SIZE"
+  memory as "--memory SIZE",
+  format as "--format"
 }
 
 pub table Mistake | message: LogLine {

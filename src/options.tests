@@ -6,6 +6,7 @@ const deimos = Options {
   speed: none,
   flight: none,
   steps: none,
+  last: false,
 }
 
 test "the defaults for Deimos" {
