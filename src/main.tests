@@ -33,7 +33,7 @@ test "at the memory limit it gives what a shallower run would, and says why" wit
     shallow = run_command("{rough} --depth 7")
     expect limited == CommandResult {
       stdout: shallow.stdout,
-      stderr: "{shallow.stderr}stopped at the memory limit: depth 7 is complete, and depth 8 needs --memory 5140\n",
+      stderr: "{shallow.stderr}stopped at the memory limit: depth 7 is complete, and depth 8 needs --memory 4629\n",
     }
   })
 }

@@ -27,10 +27,10 @@ pub data Probe { box: u32, sample: u32 }
 // One bit for each box of a block.
 type Marks = [u64; words_per_block]
 
-// A box has a link, and a block has a bound and two rounds' marks. This leaves out each thread's
+// A box has a link, and a block has its marks, a bound and a flag. This leaves out each thread's
 // lists for the block that it's working on.
 pub fn bytes_needed(count: Int) -> Int {
-  8 * count + (8 + 2 * 8 * words_per_block) * count.ceil_div(block_size) + 8
+  8 * count + (8 * words_per_block + 8 + 1) * count.ceil_div(block_size) + 8
 }
 
 // Returns each box's link. `land` gives the destination of each probe, in order.
@@ -42,14 +42,23 @@ pub fn prune(count: Size, samples: u32, land: pure fn([Probe]) -> List<u32>) -> 
   block_count = count.ceil_div(block_size)
   bounds = List.filled_by(block_count + 1, block => min(block * block_size, count))
   var links = List.filled(count, Link { target: nowhere, tried: 0 })
-  var alive = List.filled_by(block_count, block => all_of(bounds[block + 1] - bounds[block]))
+  var alive =
+    List.filled_by(block_count, block => marks_where(bounds[block + 1] - bounds[block], _ => true))
   loop {
-    remaining = parallel.map_parts(edit links, bounds, (block, edit part) => {
+    has_lost = parallel.map_parts(edit links, bounds, (block, edit part) => {
       mend_block(edit part, block, alive, samples, land)
     })
 
-    if remaining == alive { break }
-    alive = remaining
+    if not has_lost.has(true) { break }
+
+    // The marks are changed in place. A new list in each round would take the program over its
+    // memory limit, since freed lists aren't given back at once.
+    alive.parallel_each((block, edit marks) => {
+      part = links[bounds[block]..bounds[block + 1]]
+      if has_lost[block] {
+        marks = marks_where(part.size, at => part[at].target != nowhere)
+      }
+    })
   }
 
   if not is_closed(links) { panic("a box was kept without a path into another") }
@@ -64,15 +73,15 @@ pub fn is_closed(links: [Link]) -> Bool {
   )
 }
 
-// Finds a new link for each box whose target is gone. Returns the boxes that still have one.
+// Finds a new link for each box whose target is gone. Returns whether any box was removed.
 fn mend_block(
   edit links: [Link],
   block: Int,
   alive: [Marks],
   samples: u32,
   land: pure fn([Probe]) -> List<u32>,
-) -> Marks {
-  var marks = alive[block]
+) -> Bool {
+  var has_lost = false
   var broken = cut_links(edit links, alive[block], alive)
   var probes = List<Probe>()
   while not broken.is_empty() {
@@ -97,12 +106,12 @@ fn mend_block(
     broken.retain(at => {
       is_broken = links[at].target == nowhere
       is_spent = is_broken and links[at].tried == samples
-      if is_spent { marks[at / 64] &= ~(u64(1) << (at % 64)) }
+      if is_spent { has_lost = true }
       is_broken and not is_spent
     })
   }
 
-  marks
+  has_lost
 }
 
 // Cuts each marked box's link if its target is gone, and returns those boxes' places in the block.
@@ -128,9 +137,14 @@ inline fn is_alive(alive: [Marks], box: u32) -> Bool {
   box != nowhere and (alive[at / block_size][at % block_size / 64] >> (at % 64)) & 1 == 1
 }
 
-// Marks the first `count` boxes of a block.
-fn all_of(count: Int) -> Marks {
+// Marks those of a block's first `count` boxes that pass the test.
+inline fn marks_where(count: Int, is_marked: fn(Int) -> Bool) -> Marks {
   var marks = [u64(0); words_per_block]
-  for at in 0..count { marks[at / 64] |= u64(1) << (at % 64) }
+  for first in 0..count by 64 {
+    var word: u64 = 0
+    for bit in 0..min(count - first, 64) { word |= u64(is_marked(first + bit)) << bit }
+    marks[first / 64] = word
+  }
+
   marks
 }
