@@ -22,7 +22,7 @@ pub data Options {
   speed: Amount?,           // the largest vx and vy, in m/s (default: about escape speed)
   flight: Span?,            // how long a sample is flown (default: a quarter orbit at --reach)
   steps: Steps?,            // steps in a flight (default: enough to skim the surface)
-  samples: Samples = 16,    // sample points in a box
+  samples: Samples = 16,    // sample points in a small box; large ones get more
   depth: FinalDepth = 20,   // how many times to halve the boxes
   memory: Text = "1G",      // the most memory for boxes, from 4K to 64G
   format: Format = :boxes,  // print each box's edges, a path from it, or just its key

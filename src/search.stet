@@ -4,10 +4,6 @@ import ./keys { BoxKey, Depth }
 import ./level { Level, Model }
 import ./pruning
 
-// A large box holds many kinds of path, and losing it would lose them all. So above this depth,
-// each box gets all the samples of the boxes that it holds at this one.
-const fine_depth = 16
-
 pub type FinalDepth = Int where 1 <= it <= keys.max_depth
 pub type Samples = Int where 1 <= it <= 4096
 
@@ -50,4 +46,10 @@ fn bytes_to_halve(survivor_count: Size) -> Int {
   box_table.bytes_needed(survivor_count) + pruning.bytes_needed(2 * survivor_count)
 }
 
-fn samples_at(depth: Depth, samples: Samples) -> u32 { u32(samples << max(fine_depth - depth, 0)) }
+// Lingering paths may start in only a thousandth of a large box, and losing it would lose them all.
+// So the samples double for every two depths before this one.
+const fine_depth = 28
+
+fn samples_at(depth: Depth, samples: Samples) -> u32 {
+  u32(samples << (max(fine_depth - depth, 0) / 2))
+}

@@ -54,7 +54,7 @@ test "it stops when nothing is left" {
 }
 
 test "large boxes get more samples" {
-  expect [1, 15, 16, 17, 60].map(depth => samples_at(depth, 3)) == [3 << 15, 6, 3, 3, 3]
+  expect [1, 24, 25, 26, 27, 60].map(depth => samples_at(depth, 3)) == [3 << 13, 12, 6, 6, 3, 3]
 }
 
 test "the least memory holds depth 1, and the most can't run out of box numbers" {
