@@ -13,6 +13,9 @@ import cpu/simd512
 // A step is one long chain of operations, so it takes several vectors to keep the processor busy.
 pub const lanes = 32
 
+// How often a batch checks whether all of its lanes are lost.
+const steps_per_look = 8
+
 // Lengths are in meters, and times in seconds. A moon with no planet has a turn rate of 0.
 pub data Moon { gm: F64, radius: F64, turn_rate: F64 }
 
@@ -82,7 +85,8 @@ pub simd fn Flight.advance(self, edit batch: Batch) -> u32 {
   rows.scale(1.0 / @length_unit, 1.0 / @speed_unit)
   @drift(edit rows, edit lost, 0.0)  // This only tests the starting points.
   @drift(edit rows, edit lost, 0.5)
-  for _ in 1..@steps {
+  for step in 1..@steps {
+    if step % steps_per_look == 0 and mask_of(lost) == u32.max_value() { break }
     @kick(edit rows)
     @drift(edit rows, edit lost, 1.0)
   }
@@ -91,7 +95,10 @@ pub simd fn Flight.advance(self, edit batch: Batch) -> u32 {
   @drift(edit rows, edit lost, 0.5)
   rows.scale(@length_unit, @speed_unit)
   batch = rows
+  mask_of(lost)
+}
 
+inline fn mask_of(lost: [u64; lanes]) -> u32 {
   var mask: u32 = 0
   for k in 0..lanes {
     mask |= if lost[k] != 0 { u32(1) << k } else { 0 }

@@ -55,29 +55,35 @@ pub fn Level.survivor_keys(self) -> List<BoxKey> {
 
 inline fn key_of(parents: [BoxKey], half: Int) -> BoxKey { keys.half(parents[half / 2], half % 2) }
 
-// Returns the number of the half where each probe lands.
+// Returns the number of the half where each probe lands. The first depths have too few blocks to
+// keep every core busy, so idle ones join in here.
 fn land(model: Model, parents: BoxTable, depth: Depth, probes: [Probe]) -> List<u32> {
-  var targets = List<u32>(), batch = Batch {}, landings = List<BoxKey?>()
-  targets.reserve(probes.size)
-  for group in probes.chunks(lanes) {
-    for k, probe in group {
-      batch.set(k, model.region.sample(key_of(parents.keys, probe.box), depth, probe.sample))
-    }
-
-    lost = model.flight.advance(edit batch)
-
-    // The table is too large for the cache, so all of the batch's slots are asked for first.
-    landings.clear()
-    for k in 0..group.size {
-      landing = if (lost >> k) & 1 == 1 { none } else { model.region.locate(batch.get(k), depth) }
-      if landing is some(key) { parents.prefetch(keys.parent(key)) }
-      landings.push(landing)
-    }
-
-    for landing in landings { targets.push(half_number(parents, landing) else nowhere) }
-  }
+  var targets = List.filled(probes.size, nowhere)
+  targets.parallel_chunks(lanes, (first, edit part) => {
+    land_batch(model, parents, depth, probes[first..first + part.size], edit part)
+  })
 
   targets
+}
+
+fn land_batch(model: Model, parents: BoxTable, depth: Depth, probes: [Probe], edit targets: [u32]) {
+  require probes.size == targets.size, probes.size <= lanes
+
+  var batch = Batch {}
+  for k, probe in probes {
+    batch.set(k, model.region.sample(key_of(parents.keys, probe.box), depth, probe.sample))
+  }
+
+  lost = model.flight.advance(edit batch)
+
+  // The table is too large for the cache, so all of the batch's slots are asked for first.
+  var landings: [BoxKey?; lanes] = [none; lanes]
+  for k in 0..probes.size {
+    if (lost >> k) & 1 == 0 { landings[k] = model.region.locate(batch.get(k), depth) }
+    if landings[k] is some(key) { parents.prefetch(keys.parent(key)) }
+  }
+
+  for k, edit target in targets { target = half_number(parents, landings[k]) else nowhere }
 }
 
 inline fn half_number(parents: BoxTable, landing: BoxKey?) -> u32? {

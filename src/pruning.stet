@@ -83,10 +83,12 @@ fn mend_block(
 ) -> Bool {
   var has_lost = false
   var broken = cut_links(edit links, alive[block], alive)
-  var probes = List<Probe>()
+  var probes = List<Probe>(), wanted = lanes
   while not broken.is_empty() {
-    // A full batch costs no more than one flight, so when few boxes are left, each tries several.
-    share = u32(max(lanes / broken.size, 1))
+    // Flights are cheaper in bulk, so when few boxes are left, each tries several samples at once.
+    // The longer they go on missing, the less likely that is to be wasted.
+    share = u32(max(wanted / broken.size, 1))
+    wanted = min(wanted + wanted / 4, block_size)
     probes.clear()
     for at in broken {
       tried = links[at].tried
