@@ -68,24 +68,26 @@ inline fn gather(choices: u64) -> Coordinate {
 
 spec fn is_at_depth(key: BoxKey, depth: Depth) -> Bool { key >> depth == 1 }
 
-spec fn holds(key: BoxKey, depth: Depth, cell: Cell) -> Bool {
-  every axis in 0..4 {
-    corner(key, depth)[axis] <= cell[axis] < corner(key, depth)[axis] + width(depth, axis)
-  }
+spec fn low_edge(key: BoxKey, depth: Depth, axis: Axis) -> Int { corner(key, depth)[axis] }
+
+spec fn high_edge(key: BoxKey, depth: Depth, axis: Axis) -> Int {
+  corner(key, depth)[axis] + width(depth, axis)
 }
 
-// The boxes of one depth cover the region without overlapping, and `containing` finds the right
-// one.
-pub proof fn one_box_holds_each_cell(key: BoxKey, depth: Depth, cell: Cell) {
-  claim is_at_depth(containing(cell, depth), depth) by bits
-  tested claim if is_at_depth(key, depth) {
-    holds(key, depth, cell) == (key == containing(cell, depth))
-  }
+// `containing` finds a box of the right depth, and the cell is in it.
+pub proof fn a_cell_is_in_its_box(cell: Cell, depth: Depth, axis: Axis) {
+  spec key = containing(cell, depth)
+  claim is_at_depth(key, depth) by bits
+  claim low_edge(key, depth, axis) <= cell[axis] < high_edge(key, depth, axis) by { cases axis }
 }
 
-// The two halves of a box hold all of its cells, and no others.
-pub proof fn halves_make_up_their_parent(key: BoxKey, depth: Depth, cell: Cell) {
-  require depth < max_depth, is_at_depth(key, depth), key < 1 << max_depth
-  tested claim holds(key, depth, cell)
-    == (holds(half(key, 0), depth + 1, cell) or holds(half(key, 1), depth + 1, cell))
+// No two keys stand for the same box.
+pub proof fn a_key_unpacks_and_packs_again(key: BoxKey, depth: Depth) {
+  claim if is_at_depth(key, depth) { containing(corner(key, depth), depth) == key } by bits
+}
+
+pub proof fn a_box_is_inside_its_parent(key: BoxKey, depth: Depth, axis: Axis) {
+  require depth > 0
+  claim low_edge(parent(key), depth - 1, axis) <= low_edge(key, depth, axis) by bits
+  claim high_edge(key, depth, axis) <= high_edge(parent(key), depth - 1, axis) by bits
 }

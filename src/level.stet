@@ -19,6 +19,8 @@ pub type Level {
   parents: List<BoxKey>,
   links: List<Link>,
 } where links.size == 2 * parents.size
+  claim pruning.is_closed(@links)
+  claim @survivor_count == @links.count(link => link.target != nowhere)
 
 // `parents` are the survivors of the depth before this one. If they're sorted, so is the result.
 pub fn Level.new(model: Model, take parents: List<BoxKey>, depth: Depth, samples: u32) -> Level {
@@ -34,6 +36,9 @@ pub fn Level.half_count(self) -> Size { @links.size }
 
 // Returns none if that half was removed.
 pub inline fn Level.survivor(self, half: Int) -> Survivor? {
+  claim (result is not none) == (@links[half].target != nowhere)
+  claim if result is some(found) { @parents.has(keys.parent(found.key)) and @keeps(found.next) }
+
   link = @links[half]
   if link.target == nowhere { return none }
   Survivor {
@@ -44,13 +49,24 @@ pub inline fn Level.survivor(self, half: Int) -> Survivor? {
 }
 
 pub fn Level.survivor_keys(self) -> List<BoxKey> {
+  claim result.size == @survivor_count
+  claim every key in result { @parents.has(keys.parent(key)) }
+
   var found = List<BoxKey>()
   found.reserve_exact(@survivor_count)
   for half, link in @links {
+    invariant found.size == @links[..half].count(done => done.target != nowhere)
+
     if link.target != nowhere { found.push(key_of(@parents, half)) }
   }
 
   found
+}
+
+spec fn Level.keeps(self, key: BoxKey) -> Bool {
+  any half in 0..@links.size {
+    @links[half].target != nowhere and key == 2 * @parents[half / 2] + half % 2
+  }
 }
 
 inline fn key_of(parents: [BoxKey], half: Int) -> BoxKey { keys.half(parents[half / 2], half % 2) }

@@ -18,6 +18,9 @@ pub type Ending = deep_enough | nothing_left | memory_limit(bytes_needed: Int)
 pub fn run<E>(plan: Plan, report: fn(Level, Ending?) fails E) {
   var parents: List<BoxKey> = [keys.whole_region]
   for depth in 1..=plan.final_depth {
+    // No depth is begun unless all of it fits.
+    invariant bytes_to_halve(parents.size) <= plan.memory
+
     level = Level.new(plan.model, parents, depth, samples_at(depth, plan.samples))
     ending = ending_after(plan, depth, level.survivor_count)
     report(level, ending)
