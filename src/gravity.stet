@@ -140,10 +140,3 @@ inline fn Flight.drift(self, edit rows: Batch, edit lost: [u64; lanes], time: F6
     rows.y[k] = y
   }
 }
-
-// Flies one point by itself. Returns none if it's lost.
-pub fn Flight.end_of(self, start: State) -> State? {
-  var batch = Batch {}
-  batch.set(0, start)
-  if @advance(edit batch) & 1 == 1 { none } else { batch.get(0) }
-}

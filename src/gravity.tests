@@ -5,6 +5,13 @@ const lone = Moon { gm: 96_200.0, radius: 6200.0, turn_rate: 0.0 }
 const deimos = Moon { ..lone, turn_rate: tau / 109_075.0 }
 const weightless = Moon { gm: 0.0, radius: 1.0, turn_rate: 0.0 }
 
+// Flies one point by itself. Returns none if it's lost.
+fn Flight.end_of(self, start: State) -> State? {
+  var batch = Batch {}
+  batch.set(0, start)
+  if @advance(edit batch) & 1 == 1 { none } else { batch.get(0) }
+}
+
 fn is_near(a: State, b: State, meters: F64, speed: F64) -> Bool {
   (a[0] - b[0]).hypot(a[1] - b[1]) <= meters and (a[2] - b[2]).hypot(a[3] - b[3]) <= speed
 }

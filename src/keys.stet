@@ -78,7 +78,7 @@ spec fn high_edge(key: BoxKey, depth: Depth, axis: Axis) -> Int {
 pub proof fn a_cell_is_in_its_box(cell: Cell, depth: Depth, axis: Axis) {
   spec key = containing(cell, depth)
   claim is_at_depth(key, depth) by bits
-  claim low_edge(key, depth, axis) <= cell[axis] < high_edge(key, depth, axis) by { cases axis }
+  claim low_edge(key, depth, axis) <= cell[axis] < high_edge(key, depth, axis)
 }
 
 // No two keys stand for the same box.

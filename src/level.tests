@@ -22,7 +22,10 @@ fn plain_survivors(parents: [BoxKey], depth: Depth, samples: Size) -> List<Survi
   var landings = Map<BoxKey, List<BoxKey?>>()
   for key in parents.flat_map(parent => [2 * parent, 2 * parent + 1]) {
     landings[key] = List.filled_by(samples, number => {
-      model.region.locate(try model.flight.end_of(model.region.sample(key, depth, number)), depth)
+      var batch = Batch {}
+      batch.set(0, model.region.sample(key, depth, number))
+      is_lost = model.flight.advance(edit batch) & 1 == 1
+      if is_lost { none } else { model.region.locate(batch.get(0), depth) }
     })
   }
 
@@ -70,4 +73,11 @@ test "a path into a box that didn't survive the last depth is no help" {
   alone = Level.new(model, [mover.key / 2], 8, 4).survivors()
   expect alone == plain_survivors([mover.key / 2], 8, 4)
   expect not alone.has(mover)
+}
+
+test "the deepest boxes can be halved and found" {
+  instant = Model { ..model, flight: Flight.new(deimos, 30_000.0, 0.001, 1) }
+  key = model.region.locate([20_000.0, 9000.0, 1.0, -2.0], keys.max_depth) else panic("outside")
+  level = Level.new(instant, [key / 2], keys.max_depth, 1)
+  expect level.survivor_count == 2 and level.survivors().has(Survivor { key, sample: 0, next: key })
 }
