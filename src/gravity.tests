@@ -1,4 +1,3 @@
-import arrays
 import math { tau }
 
 const lone = Moon { gm: 96_200.0, radius: 6200.0, turn_rate: 0.0 }
@@ -30,7 +29,9 @@ fn rates(moon: Moon, state: State) -> State {
 }
 
 fn moved(state: State, rate: State, time: F64) -> State {
-  arrays.map([0, 1, 2, 3], i => state[i] + rate[i] * time)
+  var next = state
+  for i in 0..4 { next[i] += rate[i] * time }
+  next
 }
 
 fn runge_kutta(moon: Moon, start: State, seconds: F64, steps: Int) -> State {

@@ -26,8 +26,8 @@ pub fn run<E>(plan: Plan, report: fn(Level, Ending?) fails E) {
     report(level, ending)
     if ending is not none { return }
 
-    // Beside this level, the new list takes no more than the larger of the two depths' tables, so
-    // this is within the limit too.
+    // This level's slots have been freed, so it and the new list together take less than this depth
+    // or the next one needs. Both of those fit.
     parents = level.survivor_keys()
   }
 }

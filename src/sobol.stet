@@ -1,5 +1,4 @@
 // Sobol's sequence in four dimensions, which spreads any number of points evenly over a box.
-import arrays
 
 const bits = 30
 
@@ -24,7 +23,9 @@ pub inline fn point(number: Number) -> [F64; 4] {
     remaining &= remaining - 1
   }
 
-  arrays.map(sums, sum => F64(sum) / F64(1 << bits))
+  var fractions = [0.0; 4]
+  for axis in 0..4 { fractions[axis] = F64(sums[axis]) / F64(1 << bits) }
+  fractions
 }
 
 fn direction_numbers(polynomial: Int, first: [Int]) -> [Int; bits] {
