@@ -17,3 +17,17 @@
 5. The search stays within my memory limit. When it gets there I have the last complete depth, and
    no part of the next.
 6. A path that hits the moon or leaves the region never counts as lingering.
+
+## Other rules
+- Depth 0 is the whole region. It isn't sampled or printed.
+- `--samples` is the number for depth 27 and deeper. It doubles for every two depths before that.
+- Samples are Sobol points, starting at a box's center. `paths` gives the first one that lands in a
+  survivor.
+- A box has its lower edges and not its upper ones.
+- `--speed` limits where a flight starts and ends. A path may be faster on the way.
+- If no box survives a depth, the search stops there, says so and exits with 0. That depth is the
+  last complete one, so `--last` prints only the header.
+- `--depth` is at most 60, which is what a key holds. `--memory` is from 4K to 64G, in powers of
+  1,024, since boxes have 32-bit numbers. So do samples, and `--samples` is at most 4,096.
+- `--gm`, `--radius`, `--reach` and `--speed` are from 1e-12 to 1e24, and `--reach` is above the
+  radius and at most a billion times it, so that a flight's numbers can't overflow.
