@@ -20,6 +20,9 @@ pub type Cell = [Coordinate; 4]
 
 pub const whole_region: BoxKey = 1
 
+// Stands for none in a row of keys.
+pub const no_box: BoxKey = 0
+
 pub inline fn parent(key: BoxKey) -> BoxKey { key >> 1 }
 
 // Returns 0 for a lower half, and 1 for an upper one.
@@ -34,37 +37,45 @@ pub inline fn half(key: BoxKey, side: Int) -> BoxKey {
 
 // Returns the box that holds the cell.
 pub inline fn containing(cell: Cell, depth: Depth) -> BoxKey {
-  choices =
-    (spread(cell[0]) << 3) | (spread(cell[1]) << 2) | (spread(cell[2]) << 1) | spread(cell[3])
+  choices = zip((u64(cell[0]) << 48) | (u64(cell[1]) << 32) | (u64(cell[2]) << 16) | u64(cell[3]))
   (choices | (u64(1) << max_depth)) >> (max_depth - depth)
 }
 
 // Returns the box's lowest cell.
 pub inline fn corner(key: BoxKey, depth: Depth) -> Cell {
-  choices = key <<% (max_depth - depth)
-  [gather(choices >> 3), gather(choices >> 2), gather(choices >> 1), gather(choices)]
+  fields = unzip(key <<% (max_depth - depth))
+  [field(fields, 48), field(fields, 32), field(fields, 16), field(fields, 0)]
 }
 
 // Returns how many cells a box spans along the axis.
 pub inline fn width(depth: Depth, axis: Axis) -> Int { grid_side >> ((depth + 3 - axis) / 4) }
 
-// Moves bit i to bit 4i.
-inline fn spread(coordinate: Coordinate) -> u64 {
-  var bits = u64(coordinate)
-  bits = (bits | (bits << 24)) & 0x0000_00ff_0000_00ff
-  bits = (bits | (bits << 12)) & 0x000f_000f_000f_000f
-  bits = (bits | (bits << 6)) & 0x0303_0303_0303_0303
-  (bits | (bits << 3)) & 0x0111_1111_1111_1111
+// The width is 2 to this power.
+pub inline fn width_bits(depth: Depth, axis: Axis) -> Int { bits_per_axis - (depth + 3 - axis) / 4 }
+
+// Interleaves four 16-bit fields: bit 16a + i goes to bit 4i + a.
+inline fn zip(fields: u64) -> u64 {
+  var bits = swap_bits(fields, 0x0000_0000_ff00_ff00, 24)
+  bits = swap_bits(bits, 0x0000_f0f0_0000_f0f0, 12)
+  bits = swap_bits(bits, 0x00cc_00cc_00cc_00cc, 6)
+  swap_bits(bits, 0x0a0a_0a0a_0a0a_0a0a, 3)
 }
 
-// Moves bit 4i to bit i. The first mask also drops the bit that marks a key's depth.
-inline fn gather(choices: u64) -> Coordinate {
-  var bits = choices & 0x0111_1111_1111_1111
-  bits = (bits | (bits >> 3)) & 0x0303_0303_0303_0303
-  bits = (bits | (bits >> 6)) & 0x000f_000f_000f_000f
-  bits = (bits | (bits >> 12)) & 0x0000_00ff_0000_00ff
-  Int((bits | (bits >> 24)) & 0x7fff)
+inline fn unzip(choices: u64) -> u64 {
+  var bits = swap_bits(choices, 0x0a0a_0a0a_0a0a_0a0a, 3)
+  bits = swap_bits(bits, 0x00cc_00cc_00cc_00cc, 6)
+  bits = swap_bits(bits, 0x0000_f0f0_0000_f0f0, 12)
+  swap_bits(bits, 0x0000_0000_ff00_ff00, 24)
 }
+
+// Exchanges each bit under the mask with the one that's `distance` places above it.
+inline fn swap_bits(bits: u64, mask: u64, distance: Int) -> u64 {
+  differing = (bits ^ (bits >> distance)) & mask
+  bits ^ differing ^ (differing <<% distance)
+}
+
+// This also drops the bit that marks a key's depth.
+inline fn field(fields: u64, shift: Int) -> Coordinate { Int((fields >> shift) & 0x7fff) }
 
 spec fn is_at_depth(key: BoxKey, depth: Depth) -> Bool { key >> depth == 1 }
 

@@ -85,25 +85,27 @@ fn land(model: Model, parents: BoxTable, depth: Depth, probes: [Probe]) -> List<
 fn land_batch(model: Model, parents: BoxTable, depth: Depth, probes: [Probe], edit targets: [u32]) {
   require probes.size == targets.size, probes.size <= lanes
 
-  var batch = Batch {}
+  var boxes = [keys.no_box; lanes], numbers = [u32(0); lanes]
   for k, probe in probes {
-    batch.set(k, model.region.sample(key_of(parents.keys, probe.box), depth, probe.sample))
+    (boxes[k], numbers[k]) = (key_of(parents.keys, probe.box), probe.sample)
   }
 
+  var batch = Batch {}
+  model.region.sample_each(boxes, depth, numbers, edit batch)
   lost = model.flight.advance(edit batch)
 
   // The table is too large for the cache, so all of the batch's slots are asked for first.
-  var landings: [BoxKey?; lanes] = [none; lanes]
+  var landings = model.region.locate_each(batch, depth)
   for k in 0..probes.size {
-    if (lost >> k) & 1 == 0 { landings[k] = model.region.locate(batch.get(k), depth) }
-    if landings[k] is some(key) { parents.prefetch(keys.parent(key)) }
+    if (lost >> k) & 1 == 1 { landings[k] = keys.no_box }
+    parents.prefetch(keys.parent(landings[k]))
   }
 
   for k, edit target in targets { target = half_number(parents, landings[k]) else nowhere }
 }
 
-inline fn half_number(parents: BoxTable, landing: BoxKey?) -> u32? {
-  key = try landing
+inline fn half_number(parents: BoxTable, key: BoxKey) -> u32? {
+  if key == keys.no_box { return none }
   position = try parents.find(keys.parent(key))
   u32(2 * position + keys.side(key))
 }

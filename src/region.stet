@@ -1,6 +1,7 @@
 // Converts between boxes and the positions and velocities that they stand for.
-import ./gravity { State }
-import ./keys { Axis, BoxKey, Depth, grid_side }
+import cpu/simd512
+import ./gravity { Batch, State, lanes }
+import ./keys { Axis, BoxKey, Coordinate, Depth, grid_side }
 import ./sobol
 
 // x and y run from -reach up to reach, and vx and vy from -speed up to speed. Like each of its
@@ -37,6 +38,59 @@ pub inline fn Region.locate(self, point: State, depth: Depth) -> BoxKey? {
 
   keys.containing(cell, depth)
 }
+
+// Does what `sample` does, for a box in each lane.
+pub simd fn Region.sample_each(
+  self,
+  boxes: [BoxKey; lanes],
+  depth: Depth,
+  numbers: [u32; lanes],
+  edit batch: Batch,
+) {
+  simd512.enable()
+
+  [x_part, y_part, vx_part, vy_part] = sobol.points(numbers)
+  for k in 0..lanes {
+    [x, y, vx, vy] = keys.corner(boxes[k], depth)
+    batch.x[k] = @value_in(0, depth, x, x_part[k])
+    batch.y[k] = @value_in(1, depth, y, y_part[k])
+    batch.vx[k] = @value_in(2, depth, vx, vx_part[k])
+    batch.vy[k] = @value_in(3, depth, vy, vy_part[k])
+  }
+}
+
+// A place along an axis has 15 bits for the cell and 30 for the fraction. They're put straight into
+// a float from 1 to 2, which vectors can do quickly. Only the last multiplication rounds, here as
+// in `sample`, so the two give the same number.
+inline fn Region.value_in(self, axis: Axis, depth: Depth, low: Coordinate, fraction: u32) -> F64 {
+  place = (u64(low) << sobol.bits) +% (u64(fraction) <<% keys.width_bits(depth, axis))
+  F64.from_bits(F64(1.0).bits() | (place <<% 7)).mul_add(2.0, -3.0) * @extent(axis)
+}
+
+// Does what `locate` does, for a point in each lane. One that's outside gets `keys.no_box`.
+pub simd fn Region.locate_each(self, batch: Batch, depth: Depth) -> [BoxKey; lanes] {
+  simd512.enable()
+
+  var found = [keys.no_box; lanes]
+  for k in 0..lanes {
+    (x, y) = (@cells_at(0, batch.x[k]), @cells_at(1, batch.y[k]))
+    (vx, vy) = (@cells_at(2, batch.vx[k]), @cells_at(3, batch.vy[k]))
+    key = keys.containing([cell_of(x), cell_of(y), cell_of(vx), cell_of(vy)], depth)
+    is_inside = is_on_grid(x) & is_on_grid(y) & is_on_grid(vx) & is_on_grid(vy)
+    found[k] = if is_inside { key } else { keys.no_box }
+  }
+
+  found
+}
+
+inline fn Region.cells_at(self, axis: Axis, value: F64) -> F64 {
+  (value / @extent(axis) + 1.0) * middle
+}
+
+inline fn is_on_grid(cells: F64) -> Bool { (cells >= 0.0) & (cells < F64(grid_side)) }
+
+// Vectors work this out even for a point that's off the grid, whose cell is then ignored.
+inline fn cell_of(cells: F64) -> Coordinate { cells.to_int_clamped(0, grid_side - 1) }
 
 inline fn Region.extent(self, axis: Axis) -> F64 {
   if axis < 2 { @reach } else { @speed }

@@ -34,3 +34,31 @@ test "the region has its lower edges, and not its upper ones" {
   expect region.locate([0.0, 0.0, 0.0, each(7.3, -7.31, 1e300, F64.infinity(), F64.nan())], 4)
     is none
 }
+
+test "a batch has the samples and boxes that single points do" (
+  cells: [keys.Cell; lanes],
+  depth: Depth,
+  numbers: [sobol.Number; lanes],
+) {
+  var boxes = [keys.no_box; lanes], narrow = [u32(0); lanes]
+  for k in 0..lanes {
+    (boxes[k], narrow[k]) = (keys.containing(cells[k], depth), u32(numbers[k]))
+  }
+
+  var batch = Batch {}
+  region.sample_each(boxes, depth, narrow, edit batch)
+  for k in 0..lanes {
+    expect batch.get(k) == region.sample(boxes[k], depth, numbers[k])
+  }
+
+  expect region.locate_each(batch, depth) == boxes
+}
+
+test "a batch has the same edges as a single point" {
+  axis = each(0..4)
+  scale = each(-1.0, 1.0, -1.000001, 0.9999999999999999, 0.0, -1e-17, 1e300, F64.nan())
+  var point = [1.0; 4], batch = Batch {}
+  point[axis] = scale * region.extent(axis)
+  batch.set(5, point)
+  expect region.locate_each(batch, 60)[5] == (region.locate(point, 60) else keys.no_box)
+}

@@ -1,6 +1,6 @@
 // Sobol's sequence in four dimensions, which spreads any number of points evenly over a box.
 
-const bits = 30
+pub const bits = 30
 
 pub type Number = Int where 0 <= it < (1 << bits) - 1
 
@@ -26,6 +26,22 @@ pub inline fn point(number: Number) -> [F64; 4] {
   var fractions = [0.0; 4]
   for axis in 0..4 { fractions[axis] = F64(sums[axis]) / F64(1 << bits) }
   fractions
+}
+
+// The same for a row of points. Each fraction is given by its first 30 binary places.
+pub inline fn points<n>(numbers: [u32; n]) -> [[u32; n]; 4] {
+  var sums = [[u32(0); n]; 4], used: u32 = 0
+  for k in 0..n { used |= numbers[k] +% 1 }
+  for bit in 0..used.bit_width() {
+    for axis in 0..4 {
+      direction = u32(directions[axis][bit] << (bits - 1 - bit))
+      for k in 0..n {
+        sums[axis][k] ^= if (numbers[k] +% 1) & (u32(1) << bit) != 0 { direction } else { 0 }
+      }
+    }
+  }
+
+  sums
 }
 
 fn direction_numbers(polynomial: Int, first: [Int]) -> [Int; bits] {
