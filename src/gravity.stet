@@ -8,6 +8,7 @@
 //
 // They're solved by Boris's leapfrog, which is reversible and keeps volumes, so an orbit doesn't
 // spiral in or out because of the method.
+import masks
 import cpu/simd512
 
 // A step is one long chain of operations, so it takes several vectors to keep the processor busy.
@@ -98,6 +99,124 @@ pub simd fn Flight.advance(self, edit batch: Batch) -> u32 {
   mask_of(lost)
 }
 
+// A bit for each lane of two batches. A doubtful lane came too near the moon or the region's edge
+// for `advance_pair` to tell whether it was lost. If it wasn't, its numbers are right.
+pub data Fates { lost: u64, doubtful: u64 }
+
+// Gives the same numbers as `advance`, in under half the time. In place of testing each step's
+// line, it keeps the least and the greatest distance from the moon. And one batch takes its roots
+// while the other moves, so that the divider and the multipliers are both kept busy.
+pub simd fn Flight.advance_pair(self, edit first: Batch, edit second: Batch) -> Fates {
+  simd512.enable()
+
+  var a = first, b = second, a_track = Track {}, b_track = Track {}
+  @launch(edit a, edit a_track)
+  @launch(edit b, edit b_track)
+  for k in 0..lanes { a_track.take_root(k) }
+
+  for step in 1..@steps {
+    if step % steps_per_look == 0 {
+      @look(a, edit a_track)
+      @look(b, edit b_track)
+      if a_track.lost & b_track.lost == u32.max_value() {
+        return Fates { lost: u64.max_value(), doubtful: 0 }
+      }
+    }
+
+    for k in 0..lanes {
+      b_track.take_root(k)
+      @move(edit a, edit a_track, k, 1.0)
+    }
+
+    for k in 0..lanes {
+      a_track.take_root(k)
+      @move(edit b, edit b_track, k, 1.0)
+    }
+  }
+
+  for k in 0..lanes { b_track.take_root(k) }
+
+  doubtful = u64(@finish(edit a, edit a_track)) | (u64(@finish(edit b, edit b_track)) << lanes)
+  (first, second) = (a, b)
+  Fates { lost: u64(a_track.lost) | (u64(b_track.lost) << lanes), doubtful }
+}
+
+// What's known about a batch's paths so far. Distances and speeds are squared.
+data Track {
+  // This is the latest distance, until `take_root` turns it into 1 / r^3.
+  latest: [F32; lanes] = [0.0; lanes],
+  nearest: [F32; lanes] = [F32.infinity(); lanes],
+  farthest: [F32; lanes] = [0.0; lanes],
+  fastest: Row = [0.0; lanes],
+  lost: u32 = 0,
+}
+
+inline fn Track.note_distance(edit self, k: Int) {
+  @nearest[k] = if @latest[k] < @nearest[k] { @latest[k] } else { @nearest[k] }
+  @farthest[k] = if @latest[k] > @farthest[k] { @latest[k] } else { @farthest[k] }
+}
+
+inline fn Track.take_root(edit self, k: Int) {
+  @note_distance(k)
+  @latest[k] = inverse_cube(@latest[k])
+}
+
+inline fn Flight.launch(self, edit rows: Batch, edit track: Track) {
+  rows.scale(1.0 / @length_unit, 1.0 / @speed_unit)
+  for k in 0..lanes {
+    track.latest[k] = distance_squared(rows.x[k], rows.y[k])
+    track.note_distance(k)
+  }
+
+  for k in 0..lanes { glide(edit rows, edit track, k, 0.5) }
+
+  @look(rows, edit track)
+}
+
+inline fn Flight.move(self, edit rows: Batch, edit track: Track, k: Int, time: F64) {
+  @kick_lane(edit rows, k, track.latest[k])
+  glide(edit rows, edit track, k, time)
+}
+
+inline fn glide(edit rows: Batch, edit track: Track, k: Int, time: F64) {
+  (rows.x[k], rows.y[k]) = (rows.x[k] + rows.vx[k] * time, rows.y[k] + rows.vy[k] * time)
+  track.latest[k] = distance_squared(rows.x[k], rows.y[k])
+}
+
+// Notes each lane's speed, and the lanes that are plainly lost.
+inline fn Flight.look(self, rows: Batch, edit track: Track) {
+  for k in 0..lanes {
+    speed = rows.vx[k].mul_add(rows.vx[k], rows.vy[k] * rows.vy[k])
+    track.fastest[k] = if speed > track.fastest[k] { speed } else { track.fastest[k] }
+  }
+
+  track.lost |= masks.bitmask_x32(k => track.nearest[k] < 1.0)
+  track.lost |= masks.bitmask_x32(k => (rows.x[k].abs() > @reach) | (rows.y[k].abs() > @reach))
+}
+
+// Takes the last step, and returns the doubtful lanes. A line of length d can't touch the moon if
+// r^2 is above 1 + d^2 / 4 at both of its ends.
+inline fn Flight.finish(self, edit rows: Batch, edit track: Track) -> u32 {
+  for k in 0..lanes {
+    @move(edit rows, edit track, k, 0.5)
+    track.note_distance(k)
+  }
+
+  @look(rows, edit track)
+  rows.scale(@length_unit, @speed_unit)
+
+  // This is more than all that single precision can round away.
+  slack = 1.00001
+  gain_between_looks = F64(steps_per_look) * 2.0 * (@half_gm + @half_tide * @reach)
+  clear = masks.bitmask_x32(k => {
+    longest = track.fastest[k].sqrt() + gain_between_looks
+    (F64(track.nearest[k]) > slack * (1.0 + 0.25 * longest * longest))
+      & (F64(track.farthest[k]) * slack < @reach * @reach)
+  })
+
+  ~(clear | track.lost)
+}
+
 inline fn mask_of(lost: [u64; lanes]) -> u32 {
   var mask: u32 = 0
   for k in 0..lanes {
@@ -107,21 +226,24 @@ inline fn mask_of(lost: [u64; lanes]) -> u32 {
   mask
 }
 
-// Applies half of a step's pull, turns the velocity by the Coriolis force, and applies the rest.
 inline fn Flight.kick(self, edit rows: Batch) {
   for k in 0..lanes {
-    (x, y) = (rows.x[k], rows.y[k])
-
-    // In double precision, the root and the division take as long as all the rest of a step. The
-    // error here is about one part in ten million of the pull, which is far below the method's own.
-    r_squared = F32(x.mul_add(x, y * y))
-    pull = @half_gm * F64(1.0 / (r_squared * r_squared.sqrt()))
-
-    (ax, ay) = ((@half_tide - pull) * x, -pull * y)
-    (vx, vy) = (rows.vx[k] + ax, rows.vy[k] + ay)
-    rows.vx[k] = @turn_cos.mul_add(vx, @turn_sin.mul_add(vy, ax))
-    rows.vy[k] = @turn_cos.mul_add(vy, (-@turn_sin).mul_add(vx, ay))
+    @kick_lane(edit rows, k, inverse_cube(distance_squared(rows.x[k], rows.y[k])))
   }
+}
+
+// In double precision, the root and the division take as long as all the rest of a step. The error
+// here is about one part in ten million of the pull, which is far below the method's own.
+inline fn distance_squared(x: F64, y: F64) -> F32 { F32(x.mul_add(x, y * y)) }
+inline fn inverse_cube(r_squared: F32) -> F32 { 1.0 / (r_squared * r_squared.sqrt()) }
+
+// Applies half of a step's pull, turns the velocity by the Coriolis force, and applies the rest.
+inline fn Flight.kick_lane(self, edit rows: Batch, k: Int, over_r_cubed: F32) {
+  pull = @half_gm * F64(over_r_cubed)
+  (ax, minus_ay) = ((@half_tide - pull) * rows.x[k], pull * rows.y[k])
+  (vx, vy) = (rows.vx[k] + ax, rows.vy[k] - minus_ay)
+  rows.vx[k] = @turn_cos.mul_add(vx, @turn_sin.mul_add(vy, ax))
+  rows.vy[k] = @turn_cos.mul_add(vy, (-@turn_sin).mul_add(vx, -minus_ay))
 }
 
 // Moves in a straight line. The whole line is tested, so a fast path can't jump over the moon.

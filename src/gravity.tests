@@ -1,4 +1,5 @@
 import math { tau }
+import random
 
 const lone = Moon { gm: 96_200.0, radius: 6200.0, turn_rate: 0.0 }
 const deimos = Moon { ..lone, turn_rate: tau / 109_075.0 }
@@ -112,4 +113,43 @@ test "a lane's result doesn't depend on its place or its neighbors" {
     end: State? = if (lost >> k) & 1 == 1 { none } else { batch.get(k) }
     expect end == flight.end_of(start)
   }
+}
+
+// From 1 step that's as long as the region, to many short ones.
+type StepCount = Int where 1 <= it <= 70
+
+test "a pair of batches gets the same numbers, and any lane whose fate differs is doubtful" (
+  seed: u64,
+  steps: StepCount,
+) {
+  var rng = random.new(seed)
+  moon = [lone, deimos, Moon { ..deimos, gm: 1.0 }, Moon { ..deimos, gm: 1e7 }][rng.below(4)]
+  reach = 7000.0 + 40_000.0 * rng.float()
+  flight = Flight.new(moon, reach, 20_000.0 * rng.float().powi(2) + 1.0, steps)
+  var pair = [Batch {}; 2]
+  for k in 0..2 * lanes {
+    var start = [reach, reach, 6.0, 6.0]
+    for edit value in start { value *= 2.0 * rng.float() - 1.0 }
+    pair[k / lanes].set(k % lanes, start)
+  }
+
+  var plain = copy pair
+  fates = flight.advance_pair(edit pair[0], edit pair[1])
+  lost = u64(flight.advance(edit plain[0])) | (u64(flight.advance(edit plain[1])) << lanes)
+  expect fates.lost == lost & ~fates.doubtful
+  for k in 0..2 * lanes {
+    if (lost >> k) & 1 == 0 {
+      expect pair[k / lanes].get(k % lanes) == plain[k / lanes].get(k % lanes)
+    }
+  }
+}
+
+test "a path is only doubtful if it comes near the moon or the edge" {
+  var first = Batch {}, second = Batch {}
+  first.set(0, [-3.0, 0.99, 40.0, 0.0])
+  first.set(1, [-3.0, 30.0, 40.0, 0.0])
+  second.set(0, [90.0, 90.0, 0.0, 0.0])
+  second.set(1, [90.0, 0.0, 40.0, 0.0])
+  fates = Flight.new(weightless, 100.0, 1.0, 1).advance_pair(edit first, edit second)
+  expect fates == Fates { doubtful: 0x1_0000_0001, lost: ~u64(0x1_0000_0003) }
 }

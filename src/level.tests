@@ -1,5 +1,7 @@
 import math { tau }
 import random
+import ./gravity { Batch, Flight }
+import ./region { Region }
 
 const deimos = gravity.Moon { gm: 96_200.0, radius: 6200.0, turn_rate: tau / 109_075.0 }
 

@@ -3,7 +3,7 @@ import cli
 import math { tau }
 import settings
 import ./gravity { Flight, Moon }
-import ./level { Model }
+import ./landing { Model }
 import ./output { Format }
 import ./region { Region }
 import ./search { FinalDepth, Memory, Plan, Samples }

@@ -1,5 +1,5 @@
 import ./gravity { Flight, Moon }
-import ./level { Model }
+import ./landing { Model }
 
 // There's no gravity, and the flight is so short that each box's center stays in it.
 const still = Model {

@@ -1,7 +1,8 @@
 // Goes down one depth at a time, until it's deep enough, nothing is left or memory runs out.
 import ./box_table
 import ./keys { BoxKey, Depth }
-import ./level { Level, Model }
+import ./landing { Model }
+import ./level { Level }
 import ./pruning
 
 pub type FinalDepth = Int where 1 <= it <= keys.max_depth
