@@ -27,12 +27,6 @@ pub data Probe { box: u32, sample: u32 }
 // One bit for each box of a block.
 type Marks = [u64; words_per_block]
 
-// A box has a link, and a block has its marks, a bound and a flag. This leaves out each thread's
-// lists for the block that it's working on.
-pub fn bytes_needed(count: Int) -> Int {
-  8 * count + (8 * words_per_block + 8 + 1) * count.ceil_div(block_size) + 8
-}
-
 // Returns each box's link. `land` gives the destination of each probe, in order.
 pub fn prune(count: Size, samples: u32, land: pure fn([Probe]) -> List<u32>) -> List<Link> {
   require count < nowhere, samples > 0

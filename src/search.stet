@@ -1,9 +1,7 @@
 // Goes down one depth at a time, until it's deep enough, nothing is left or memory runs out.
-import ./box_table
 import ./keys { BoxKey, Depth }
 import ./landing { Model }
 import ./level { Level }
-import ./pruning
 
 pub type FinalDepth = Int where 1 <= it <= keys.max_depth
 pub type Samples = Int where 1 <= it <= 4096
@@ -46,8 +44,10 @@ fn ending_after(plan: Plan, depth: Depth, survivor_count: Size) -> Ending? {
   if needed > plan.memory { :memory_limit(needed) } else { none }
 }
 
+// This is what --memory is compared with, so changing it changes where a search stops. It has room
+// for the widest keys and links and the most scattered boxes, and most searches use far less.
 fn bytes_to_halve(survivor_count: Size) -> Int {
-  box_table.bytes_needed(survivor_count) + pruning.bytes_needed(2 * survivor_count)
+  32 * survivor_count + 521 * survivor_count.ceil_div(2048) + 12
 }
 
 // Lingering paths may start in only a thousandth of a large box, and losing it would lose them all.

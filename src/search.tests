@@ -1,5 +1,6 @@
 import math { tau }
 import ./gravity { Flight, Moon }
+import ./pruning
 import ./region { Region }
 
 const deimos = Moon { gm: 96_200.0, radius: 6200.0, turn_rate: tau / 109_075.0 }
