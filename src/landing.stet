@@ -6,7 +6,8 @@
 import ./box_table { BoxTable }
 import ./gravity { Batch, Flight, lanes }
 import ./keys { BoxKey, Depth }
-import ./pruning { Probe, nowhere }
+import ./links { Marks, nowhere }
+import ./pruning { Probe }
 import ./region { Region }
 
 pub data Model { region: Region, flight: Flight }
@@ -15,11 +16,15 @@ pub data Halves { model: Model, parents: read BoxTable, depth: Depth }
 
 // Returns the number of the half where each probe lands. The first depths have too few blocks to
 // keep every core busy, so idle ones join in here.
-pub fn Halves.land(self, probes: [Probe]) -> List<u32> {
+pub fn Halves.land(self, probes: [Probe], kept: [Marks]) -> List<u32> {
   var targets = List.filled(probes.size, nowhere)
   targets.parallel_chunks(2 * lanes, (first, edit part) => {
     @land_pair(probes[first..first + part.size], edit part)
   })
+
+  for edit target in targets {
+    if target != nowhere and not links.is_marked(kept, target) { target = nowhere }
+  }
 
   targets
 }

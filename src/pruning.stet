@@ -6,141 +6,156 @@
 // good, so the outcome is the largest set that holds itself up, in whatever order boxes are
 // visited.
 //
-// The work is done in rounds. In each, a thread edits the links of one block of boxes, and only
-// reads which boxes were alive after the last round, so there are no locks.
+// The work is done in rounds. In each, a thread edits the links of one part of the boxes, and only
+// reads which boxes were kept after the last round, so there are no locks.
 import parallel
-import ./gravity { lanes }
+import ./links { Layout, Link, Links, Marks, nowhere, row_length }
 
-const words_per_block = 64
-const block_size = 64 * words_per_block
+// Flights are cheaper in bulk, so a part gathers about this many boxes before it tries them.
+const pool_size = 3072
 
-// The destination of a sample that lands in no box, and of a box that has been removed.
-pub const nowhere = u32.max_value()
-
-// `tried` counts the samples that a box has used. The last of them is the one that lands in
-// `target`.
-pub data Link { target: u32, tried: u32 }
+// When there would be fewer probes than this, each box tries several samples at once.
+const fewest_probes = 192
 
 // Asks where one sample of one box lands.
 pub data Probe { box: u32, sample: u32 }
 
-// One bit for each box of a block.
-type Marks = [u64; words_per_block]
+// `land` gives the destination of each probe, in order, or `nowhere` if that isn't a marked box.
+pub fn prune(edit state: Links, samples: u32, land: pure fn([Probe], [Marks]) -> List<u32>) {
+  tested claim state.layout == old state.layout
+  tested claim state.is_closed()
 
-// Returns each box's link. `land` gives the destination of each probe, in order.
-pub fn prune(count: Size, samples: u32, land: pure fn([Probe]) -> List<u32>) -> List<Link> {
-  require count < nowhere, samples > 0
-  claim result.size == count
-  claim is_closed(result)
-
-  block_count = count.ceil_div(block_size)
-  bounds = List.filled_by(block_count + 1, block => min(block * block_size, count))
-  var links = List.filled(count, Link { target: nowhere, tried: 0 })
-  var alive =
-    List.filled_by(block_count, block => marks_where(bounds[block + 1] - bounds[block], _ => true))
+  layout = state.layout
+  var before = copy state.kept, broken: Size = layout.count
   loop {
-    has_lost = parallel.map_parts(edit links, bounds, (block, edit part) => {
-      mend_block(edit part, block, alive, samples, land)
+    rows = rows_per_part(before.size, broken * Int(samples))
+    round = Round { layout, samples, kept: before }
+    var tallies = List.filled(before.size.ceil_div(rows), Tally {})
+    edit words = state.words[..]
+    edit kept = state.kept[..]
+    parallel.each_index(tallies.size, part => {
+      edit own_words = words.chunk_up_to(part, rows * layout.row_words)
+      edit own_marks = kept.chunk_up_to(part, rows)
+      tallies[part] =
+        round.mend(u32(part * rows * row_length), edit own_words, edit own_marks, land)
     })
 
-    if not has_lost.has(true) { break }
-
-    // The marks are changed in place. A new list in each round would take the program over its
-    // memory limit, since freed lists aren't given back at once.
-    alive.parallel_each((block, edit marks) => {
-      part = links[bounds[block]..bounds[block + 1]]
-      if has_lost[block] {
-        marks = marks_where(part.size, at => part[at].target != nowhere)
-      }
-    })
+    if tallies.all(tally => tally.removed == 0) { break }
+    broken = tallies.sum(tally => tally.broken)
+    before.copy_from(state.kept)
   }
 
-  if not is_closed(links) { panic("a box was kept without a path into another") }
-  links
+  if not state.is_closed() { panic("a box was kept without a path into another") }
 }
 
-// Whether each box that's kept links to a box that's kept.
-pub fn is_closed(links: [Link]) -> Bool {
-  links.all(
-    link => link.target == nowhere
-      or (link.target < links.size and links[link.target].target != nowhere)
-  )
+// More parts share the work more evenly, but each of them ends with flights that are partly empty.
+fn rows_per_part(row_count: Size, most_probes: Size) -> Size {
+  row_count.ceil_div((most_probes / (32 * pool_size)).clamp(8, 256))
 }
 
-// Finds a new link for each box whose target is gone. Returns whether any box was removed.
-fn mend_block(
-  edit links: [Link],
-  block: Int,
-  alive: [Marks],
-  samples: u32,
-  land: pure fn([Probe]) -> List<u32>,
-) -> Bool {
-  var has_lost = false
-  var broken = cut_links(edit links, alive[block], alive)
-  var probes = List<Probe>(), wanted = lanes
-  while not broken.is_empty() {
-    // Flights are cheaper in bulk, so when few boxes are left, each tries several samples at once.
-    // The longer they go on missing, the less likely that is to be wasted.
-    share = u32(max(wanted / broken.size, 1))
-    wanted = min(wanted + wanted / 4, block_size)
-    probes.clear()
-    for at in broken {
-      tried = links[at].tried
-      box = u32(block * block_size + at)
-      for sample in tried..tried + min(share, samples - tried) {
-        probes.push(Probe { box, sample: u32(sample) })
-      }
-    }
+// How many of a part's boxes needed a new link, and how many found none.
+data Tally { broken: Size = 0, removed: Size = 0 }
 
-    for i, target in land(probes) {
-      edit link = links[Int(probes[i].box) % block_size]
-      if link.target != nowhere { continue }
-      link.tried += 1
-      if is_alive(alive, target) { link.target = target }
-    }
+// `kept` marks the boxes that were left after the last round.
+data Round { layout: Layout, samples: u32, kept: [Marks] }
 
-    broken.retain(at => {
-      is_broken = links[at].target == nowhere
-      is_spent = is_broken and links[at].tried == samples
-      if is_spent { has_lost = true }
-      is_broken and not is_spent
-    })
-  }
-
-  has_lost
-}
-
-// Cuts each marked box's link if its target is gone, and returns those boxes' places in the block.
-fn cut_links(edit links: [Link], marks: Marks, alive: [Marks]) -> List<Int> {
-  var broken = List<Int>()
-  for word_number, word in marks {
-    var remaining = word
-    while remaining != 0 {
-      at = 64 * word_number + remaining.trailing_zeros()
-      remaining &= remaining - 1
-      if not is_alive(alive, links[at].target) {
-        links[at].target = nowhere
-        broken.push(at)
+// Finds a new link for each box of a part whose target is gone, or else removes the box. `first` is
+// the number of the part's first box.
+fn Round.mend(
+  self,
+  first: u32,
+  edit words: [u32],
+  edit marks: [Marks],
+  land: pure fn([Probe], [Marks]) -> List<u32>,
+) -> Tally {
+  var tally = Tally {}, pool = List<Probe>(), next_row: Size = 0, wanted = fewest_probes
+  loop {
+    while pool.size <= pool_size - row_length and next_row < marks.size {
+      (row, broken) = @layout.find_broken(words, marks, next_row, @kept) else (marks.size, 0)
+      next_row = row + 1
+      tally.broken += broken.count_ones()
+      var remaining = broken
+      while remaining != 0 {
+        at = u32(row * row_length + remaining.trailing_zeros())
+        remaining &= remaining - 1
+        tried = @layout.load(words, at).tried
+        if tried < @samples {
+          pool.push(Probe { box: first + at, sample: tried })
+        } else {
+          links.unmark(edit marks, at)
+          tally.removed += 1
+        }
       }
     }
-  }
 
-  broken
+    if pool.is_empty() { return tally }
+
+    // The longer a few boxes go on missing, the less likely a larger share is to be wasted.
+    share = u32(wanted / pool.size)
+    if share > 0 { wanted = min(wanted + wanted / 4, pool_size) }
+    targets = if share < 2 { land(pool, @kept) } else { @land_several(edit pool, share, land) }
+    tally.removed += @record(first, edit pool, targets, edit words, edit marks)
+  }
 }
 
-inline fn is_alive(alive: [Marks], box: u32) -> Bool {
-  at = Int(box)
-  box != nowhere and (alive[at / block_size][at % block_size / 64] >> (at % 64)) & 1 == 1
-}
+// Leaves each box that missed in the pool, at its next sample, or removes it if it has no more.
+// Returns how many were removed.
+fn Round.record(
+  self,
+  first: u32,
+  edit pool: List<Probe>,
+  targets: [u32],
+  edit words: [u32],
+  edit marks: [Marks],
+) -> Size {
+  require pool.size == targets.size
 
-// Marks those of a block's first `count` boxes that pass the test.
-inline fn marks_where(count: Int, is_marked: fn(Int) -> Bool) -> Marks {
-  var marks = [u64(0); words_per_block]
-  for first in 0..count by 64 {
-    var word: u64 = 0
-    for bit in 0..min(count - first, 64) { word |= u64(is_marked(first + bit)) << bit }
-    marks[first / 64] = word
+  // Whether a sample hit can't be predicted, so the boxes are sorted out without a branch.
+  var settled = List.filled(pool.size, (u32(0), Link { target: 0, tried: 0 })), left = 0
+  for i, target in targets {
+    (box, tried) = (pool[i].box, pool[i].sample + 1)
+    settled[i - left] = (box, Link { target, tried })
+    pool[left] = Probe { box, sample: tried }
+    left += Int((target == nowhere) & (tried < @samples))
   }
 
-  marks
+  var removed: Size = 0
+  for (box, link) in settled[..targets.size - left] {
+    @layout.store(edit words, box - first, link)
+    if link.target == nowhere {
+      links.unmark(edit marks, box - first)
+      removed += 1
+    }
+  }
+
+  pool.truncate(left)
+  removed
+}
+
+// Tries up to `share` samples of each box. Moves each probe on to the first of those that hits, or
+// else to the last, and returns where that one lands.
+fn Round.land_several(
+  self,
+  edit pool: [Probe],
+  share: u32,
+  land: pure fn([Probe], [Marks]) -> List<u32>,
+) -> List<u32> {
+  var probes = List<Probe>()
+  for probe in pool {
+    for sample in probe.sample..min(probe.sample + share, @samples) {
+      probes.push(Probe { box: probe.box, sample: u32(sample) })
+    }
+  }
+
+  all_targets = land(probes, @kept)
+  var targets = List<u32>(), at = 0
+  for edit probe in pool {
+    own = all_targets[at..at + Int(min(share, @samples - probe.sample))]
+    chosen = own.find_where(target => target != nowhere) else own.size - 1
+    probe.sample += u32(chosen)
+    targets.push(own[chosen])
+    at += own.size
+  }
+
+  targets
 }

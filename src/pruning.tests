@@ -2,7 +2,13 @@ import random
 
 // graph[box][sample] is where that sample lands.
 fn prune_graph(graph: [List<u32>], samples: u32) -> List<Link> {
-  prune(graph.size, samples, probes => probes.map(probe => graph[probe.box][probe.sample]))
+  var state = Links.new(graph.size, samples)
+  prune(edit state, samples, (probes, kept) => probes.map(probe => {
+    target = graph[probe.box][probe.sample]
+    if target != nowhere and links.is_marked(kept, target) { target } else { nowhere }
+  }))
+
+  List.filled_by(graph.size, box => state.get(u32(box)))
 }
 
 // The plain version knows every destination, and removes one box at a time.
@@ -61,16 +67,23 @@ test "it agrees with the plain version" (count: u8, samples: Samples, seed: u64)
   expect prune_graph(graph, samples) == plain_prune(graph, samples)
 }
 
-test "it agrees with the plain version when threads share the blocks" {
-  count = each(block_size - 1, block_size, block_size + 1, 3 * block_size + 70)
+test "it agrees with the plain version when threads share the parts" {
+  // The last is too many for each part's boxes to fit in its pool at once.
+  count = each(4095, 4096, 4097, 8 * pool_size + 70)
   graph = random_graph(count, 3, 7)
   links = prune_graph(graph, 3)
   expect links == plain_prune(graph, 3)
   expect count / 10 < kept_boxes(links).size < count / 2
 }
 
-test "a link to a box that was removed is noticed" {
-  removed = Link { target: nowhere, tried: 1 }
-  expect is_closed([Link { target: 0, tried: 1 }, removed])
-  expect not is_closed([Link { target: 1, tried: 1 }, removed])
+test "a box that uses many samples gets the first that holds, even if its link needs two words" {
+  samples: u32 = each(5000, 1 << 26)
+  var state = Links.new(70, samples)
+  prune(edit state, samples, (probes, _) => probes.map(probe => {
+    if probe.sample >= probe.box * probe.box { probe.sample % 70 } else { nowhere }
+  }))
+
+  for box in 0..70 {
+    expect state.get(u32(box)) == Link { target: u32(box * box % 70), tried: u32(box * box + 1) }
+  }
 }

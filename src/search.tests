@@ -1,6 +1,6 @@
 import math { tau }
 import ./gravity { Flight, Moon }
-import ./pruning
+import ./links
 import ./region { Region }
 
 const deimos = Moon { gm: 96_200.0, radius: 6200.0, turn_rate: tau / 109_075.0 }
@@ -60,5 +60,5 @@ test "large boxes get more samples" {
 
 test "the least memory holds depth 1, and the most can't run out of box numbers" {
   expect bytes_to_halve(1) <= 4096
-  expect bytes_to_halve(Int(pruning.nowhere) / 2) > 64 << 30
+  expect bytes_to_halve(Int(links.nowhere) / 2) > 64 << 30
 }

@@ -1,0 +1,139 @@
+// Each box's link to another, and whether it's still kept. The boxes are only numbers here, and
+// they're stored in rows of 32.
+import masks
+import parallel
+import cpu/simd
+import cpu/simd512
+
+// The destination of a sample that lands in no box, and of a box that has been removed.
+pub const nowhere = u32.max_value()
+
+pub const row_length = 32
+const rows_per_job = 1 << 14
+
+// `tried` counts the samples that a box has used. The last of them is the one that lands in
+// `target`.
+pub data Link { target: u32, tried: u32 }
+
+// A bit for each box of a row.
+pub type Marks = u32
+
+// A link is stored as one number, whose low `target_bits` bits are its target. That usually fits in
+// a word. If not, each row is followed by half a word more for each of its links.
+pub data Layout { count: u32, target_bits: TargetBits, row_words: RowWords }
+
+pub type TargetBits = Int where 0 <= it <= 32
+pub type RowWords = Int where 32 <= it <= 48
+
+inline fn Layout.target_mask(self) -> u32 { u32((1 << @target_bits) - 1) }
+
+// A link to nowhere comes back as one to the box after the last, which is never kept.
+pub inline fn Layout.load(self, words: [u32], at: u32) -> Link {
+  row = Int(at / row_length) * @row_words
+  var packed = u64(words[row + at % row_length])
+  if @row_words > row_length {
+    packed |= u64(u16.wrap(words[row + row_length + at % 16] >> Int(at & 16))) << 32
+  }
+
+  Link { target: u32.wrap(packed) & @target_mask(), tried: u32(packed >> @target_bits) }
+}
+
+pub inline fn Layout.store(self, edit words: [u32], at: u32, link: Link) {
+  row = Int(at / row_length) * @row_words
+  packed = u64(min(link.target, @count)) | (u64(link.tried) << @target_bits)
+  words[row + at % row_length] = u32.wrap(packed)
+  if @row_words > row_length {
+    shift = Int(at & 16)
+    edit pair = words[row + row_length + at % 16]
+    pair = (pair & ~(u32(0xffff) << shift)) | (u32(u16(packed >> 32)) << shift)
+  }
+}
+
+// Finds the first row, from `start` on, where a box that's marked in `own` links to one that isn't
+// marked in `kept`. Returns the row and those boxes. `own` has the same rows as `words`.
+pub simd fn Layout.find_broken(
+  self,
+  words: [u32],
+  own: [Marks],
+  start: Size,
+  kept: [Marks],
+) -> (Size, Marks)? {
+  require kept.size > 0
+
+  simd512.enable()
+  simd.enable_gathers()
+
+  mask = @target_mask()
+  last_row = u32(kept.size - 1)
+  for row in start..own.size {
+    if own[row] == 0 { continue }
+    packed = words[row * @row_words..][..row_length]
+
+    // No target is past the last row. The `min` only shows that, so that the loads can be gathered.
+    var found = [u32(0); row_length]
+    for k in 0..row_length {
+      found[k] = kept[min((packed[k] & mask) / row_length, last_row)] >> Int(packed[k] & mask & 31)
+    }
+
+    broken = own[row] & masks.bitmask_x32(k => found[k] & 1 == 0)
+    if broken != 0 { return (row, broken) }
+  }
+
+  none
+}
+
+pub data Links { layout: Layout, words: List<u32>, kept: List<Marks> }
+
+// Every box starts out kept, with no sample tried.
+pub fn Links.new(count: Size, samples: u32) -> Links {
+  require count < nowhere, count.bit_width() + samples.bit_width() <= 48
+
+  row_words = if count.bit_width() + samples.bit_width() > 32 { 48 } else { 32 }
+  var kept = List.filled(count / row_length + 1, u32.max_value())
+  kept[count / row_length] = (u32(1) << (count % row_length)) - 1
+  var words = List.filled(kept.size * row_words, u32(0))
+  words.parallel_chunks(rows_per_job * row_words, (_, edit rows) => {
+    for start in 0..rows.size by row_words { rows[start..start + row_length].fill(u32(count)) }
+  })
+
+  Links {
+    layout: Layout { count: u32(count), target_bits: count.bit_width(), row_words },
+    words,
+    kept,
+  }
+}
+
+pub inline fn Links.get(self, box: u32) -> Link {
+  link = @layout.load(@words, box)
+  if is_marked(@kept, box) { link } else { Link { ..link, target: nowhere } }
+}
+
+pub fn Links.kept_count(self) -> Size { @kept.sum(marks => marks.count_ones()) }
+
+// Whether each box that's kept links to a box that's kept. This doesn't use `find_broken`, so that
+// it can catch a mistake there.
+pub fn Links.is_closed(self) -> Bool {
+  verdicts = parallel.filled_by(@kept.size.ceil_div(rows_per_job), job => {
+    var is_held = true
+    for row in job * rows_per_job..min((job + 1) * rows_per_job, @kept.size) {
+      var held: Marks = 0
+      for k, packed in @words[row * @layout.row_words..][..row_length] {
+        held |= u32(is_marked(@kept, packed & @layout.target_mask())) << k
+      }
+
+      is_held &= @kept[row] & ~held == 0
+    }
+
+    is_held
+  })
+
+  not verdicts.has(false)
+}
+
+pub inline fn is_marked(marks: [Marks], box: u32) -> Bool {
+  (marks[box / row_length] >> Int(box % row_length)) & 1 == 1
+}
+
+pub inline fn unmark(edit marks: [Marks], box: u32) {
+  marks[box / row_length] &= ~(u32(1) << Int(box % row_length))
+}
