@@ -48,12 +48,13 @@ inline fn Batch.scale(edit self, length: F64, speed: F64) {
 
 // In a flight, the unit of length is the moon's radius, and the unit of time is a step.
 pub type Flight {
-  steps: Int,
-  length_unit: F64,
-  speed_unit: F64,
-  reach: F64,
-  half_gm: F64,
-  half_tide: F64,
+  pub readonly steps: Int,
+  pub readonly length_unit: F64,
+  pub readonly speed_unit: F64,
+  pub readonly reach: F64,
+  pub readonly half_gm: F64,
+  pub readonly half_tide: F64,
+  pub readonly turn: F64,
   turn_cos: F64,
   turn_sin: F64,
 }
@@ -72,6 +73,7 @@ pub fn Flight.new(moon: Moon, reach: F64, seconds: F64, steps: Int) -> Flight {
     reach: reach / moon.radius,
     half_gm: 0.5 * moon.gm / (moon.radius * speed_unit * speed_unit),
     half_tide: 1.5 * turn * turn,
+    turn,
     turn_cos: (1.0 - turn * turn) / (1.0 + turn * turn),
     turn_sin: 2.0 * turn / (1.0 + turn * turn),
   }

@@ -53,6 +53,17 @@ pub inline fn width(depth: Depth, axis: Axis) -> Int { grid_side >> ((depth + 3 
 // The width is 2 to this power.
 pub inline fn width_bits(depth: Depth, axis: Axis) -> Int { bits_per_axis - (depth + 3 - axis) / 4 }
 
+// Every fourth bit of a key belongs to one axis. This returns a bit for each axis that has one of
+// these bits, and `bits_of` returns all the bits of such axes.
+pub inline fn axes_in(bits: u64) -> u64 {
+  var folded = bits | (bits >> 32)
+  folded |= folded >> 16
+  folded |= folded >> 8
+  (folded | (folded >> 4)) & 15
+}
+
+pub inline fn bits_of(axes: u64) -> u64 { axes * 0x1111_1111_1111_1111 }
+
 // Interleaves four 16-bit fields: bit 16a + i goes to bit 4i + a.
 inline fn zip(fields: u64) -> u64 {
   var bits = swap_bits(fields, 0x0000_0000_ff00_ff00, 24)

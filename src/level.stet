@@ -22,7 +22,7 @@ pub fn Level.new(model: Model, take parents: List<BoxKey>, depth: Depth, samples
   tested claim result.depth == depth and result.parents == old parents
 
   boxes = BoxTable.new(parents)
-  halves = Halves { model, parents: boxes, depth }
+  halves = Halves.new(model, boxes, depth)
   var found = Links.new(2 * boxes.keys.size, samples)
   pruning.prune(edit found, samples, (probes, kept) => halves.land(probes, kept))
   Level { depth, survivor_count: found.kept_count(), parents: boxes.into_keys(), links: found }

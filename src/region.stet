@@ -1,6 +1,7 @@
 // Converts between boxes and the positions and velocities that they stand for.
 import cpu/simd512
-import ./gravity { Batch, State, lanes }
+import ./forecast { Forecasts }
+import ./gravity { Batch, Flight, State, lanes }
 import ./keys { Axis, BoxKey, Coordinate, Depth, grid_side }
 import ./sobol
 
@@ -91,6 +92,88 @@ inline fn is_on_grid(cells: F64) -> Bool { (cells >= 0.0) & (cells < F64(grid_si
 
 // Vectors work this out even for a point that's off the grid, whose cell is then ignored.
 inline fn cell_of(cells: F64) -> Coordinate { cells.to_int_clamped(0, grid_side - 1) }
+
+// For each lane of a forecast, the boxes that its flight may end in. Along each axis, that's the
+// lowest's place or the highest's, and they're the same or next to each other.
+pub data Candidates {
+  lowest: [BoxKey; forecast.width] = [keys.no_box; forecast.width],
+  highest: [BoxKey; forecast.width] = [keys.no_box; forecast.width],
+  verdict: [u32; forecast.width] = [0; forecast.width],
+}
+
+// A verdict.
+pub const certain: u32 = 0   // It ends in `lowest`, or in none if that's `keys.no_box`.
+pub const possible: u32 = 1  // It ends in one of the candidates, or in no box.
+pub const anywhere: u32 = 2  // The candidates mean nothing.
+
+pub simd fn Region.enclose(
+  self,
+  flight: Flight,
+  ends: Forecasts,
+  depth: Depth,
+  edit found: Candidates,
+) {
+  simd512.enable()
+
+  length = F32(flight.length_unit / @reach * middle)
+  speed = F32(flight.speed_unit / @speed * middle)
+  for k in 0..forecast.width {
+    (x_low, x_high) = span(ends.x[k], ends.position_error[k], length)
+    (y_low, y_high) = span(ends.y[k], ends.position_error[k], length)
+    (vx_low, vx_high) = span(ends.vx[k], ends.velocity_error[k], speed)
+    (vy_low, vy_high) = span(ends.vy[k], ends.velocity_error[k], speed)
+    lowest = keys.containing(
+      [cell_near(x_low), cell_near(y_low), cell_near(vx_low), cell_near(vy_low)],
+      depth,
+    )
+    highest = keys.containing(
+      [cell_near(x_high), cell_near(y_high), cell_near(vx_high), cell_near(vy_high)],
+      depth,
+    )
+
+    is_narrow = (x_high - x_low < most_span(depth, 0))
+      & (y_high - y_low < most_span(depth, 1))
+      & (vx_high - vx_low < most_span(depth, 2))
+      & (vy_high - vy_low < most_span(depth, 3))
+    is_inside = (least(x_low, y_low, vx_low, vy_low) >= 0.0)
+      & (most(x_high, y_high, vx_high, vy_high) < F32(grid_side))
+    is_outside = (least(x_high, y_high, vx_high, vy_high) < 0.0)
+      | (most(x_low, y_low, vx_low, vy_low) >= F32(grid_side))
+    is_gone = (ends.fate[k] == forecast.surely_lost) | (is_outside & (ends.position_error[k] < 1.0))
+    is_sure = is_inside & (ends.fate[k] == forecast.surely_clear) & (lowest == highest)
+    found.lowest[k] = if is_gone { keys.no_box } else { lowest }
+    found.highest[k] = if is_gone { keys.no_box } else { highest }
+    found.verdict[k] = if is_gone | (is_narrow & is_sure) {
+      certain
+    } else if is_narrow {
+      possible
+    } else {
+      anywhere
+    }
+  }
+}
+
+// Returns the least and the most cells from the region's lower edge. Rounding in here changes them
+// by under a hundredth of a cell.
+inline fn span(value: F32, error: F32, scale: F32) -> (F32, F32) {
+  (cells, margin) = (value.mul_add(scale, F32(middle)), error.mul_add(scale, 0.01))
+  (cells - margin, cells + margin)
+}
+
+// A span that's shorter than a box reaches into two at most.
+inline fn most_span(depth: Depth, axis: Axis) -> F32 { F32(keys.width(depth, axis)) }
+
+inline fn cell_near(cells: F32) -> Coordinate { cells.to_int_clamped(0, grid_side - 1) }
+
+inline fn least(a: F32, b: F32, c: F32, d: F32) -> F32 {
+  (first, second) = (if a < b { a } else { b }, if c < d { c } else { d })
+  if first < second { first } else { second }
+}
+
+inline fn most(a: F32, b: F32, c: F32, d: F32) -> F32 {
+  (first, second) = (if a > b { a } else { b }, if c > d { c } else { d })
+  if first > second { first } else { second }
+}
 
 inline fn Region.extent(self, axis: Axis) -> F64 {
   if axis < 2 { @reach } else { @speed }

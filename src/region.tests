@@ -62,3 +62,34 @@ test "a batch has the same edges as a single point" {
   batch.set(5, point)
   expect region.locate_each(batch, 60)[5] == (region.locate(point, 60) else keys.no_box)
 }
+
+// Returns the candidates for a forecast that's this many cells from the region's middle.
+fn enclosed(cells: [F32; 4], error: F32, fate: u32) -> (BoxKey, BoxKey, u32) {
+  // A cell is one unit of this flight, in position and in velocity.
+  flight = Flight.new(gravity.Moon { gm: 0.0, radius: 1.0, turn_rate: 0.0 }, middle, 1.0, 1)
+  var ends = Forecasts {}, found = Candidates {}
+  (ends.x[7], ends.y[7], ends.vx[7], ends.vy[7]) = (cells[0], cells[1], cells[2], cells[3])
+  (ends.position_error[7], ends.velocity_error[7], ends.fate[7]) = (error, error, fate)
+  Region { reach: middle, speed: middle }.enclose(flight, ends, 60, edit found)
+  (found.lowest[7], found.highest[7], found.verdict[7])
+}
+
+test "a forecast is certain only if it's clear, and all in one box" {
+  axis = each(0..4)
+  half = grid_side / 2
+  (clear, key) = (forecast.surely_clear, keys.containing([half; 4], 60))
+  var cells = [F32(0.5); 4], below: keys.Cell = [half; 4]
+  expect enclosed(cells, 0.4, clear) == (key, key, certain)
+  expect enclosed(cells, 0.4, forecast.unsure) == (key, key, possible)
+  expect enclosed(cells, 0.4, forecast.surely_lost) == (keys.no_box, keys.no_box, certain)
+  expect enclosed(cells, each(0.6, F32.infinity()), clear).2 == anywhere
+
+  (cells[axis], below[axis]) = (0.3, half - 1)
+  expect enclosed(cells, 0.4, clear) == (keys.containing(below, 60), key, possible)
+
+  side: F32 = each(-1.0, 1.0)
+  cells[axis] = side * 16_384.25
+  expect enclosed(cells, 0.4, clear).2 == possible
+  expect enclosed(cells, 0.1, clear) == (keys.no_box, keys.no_box, certain)
+  expect enclosed(cells, F32.infinity(), forecast.unsure).2 == anywhere
+}
