@@ -1,116 +1,187 @@
 // A flat hash table of one depth's survivors, with open addressing.
 //
-// Each key is stored once, in a dense list, and a slot holds only positions in that list. So the
+// Each key is stored once, in a sorted list, and the table gives its position in that list. So the
 // slots' order is never seen from outside, and callers can keep what they know about each box in
 // plain lists of their own.
 //
-// Keys that differ only in their last five bits are a family, and their boxes are neighbors. A run
-// of them that follow each other in the list shares one slot. That makes the slots few enough to
-// stay in the cache, since samples that start together land together.
+// Keys that differ only in their last 5 bits are a family, and those that differ only in their last
+// 10 are a clan. Their boxes are neighbors, and a clan shares one slot. It has a bit for each of
+// its families, and a family has a bit for each of its keys, so counting bits leads to a position.
+// That keeps the table small enough for the cache, where a slot for each key would not be.
+import masks
 import parallel
+import cpu/simd
+import cpu/simd512
+import ./gravity { lanes }
 import ./keys { BoxKey }
 
 const family_bits = 5
+const clan_bits = 2 * family_bits
 const keys_per_job = 1 << 15
-const prefetch_distance = 16
 
-// The low 32 bits say which of a family's keys are in the run, and the next 31 give the position of
-// its first. The top bit is set if another run had to pass over this slot.
-type Slot = u64
+// The position of a key that isn't here.
+pub const missing = u32.max_value()
 
-const empty: Slot = 0
-const passed_over: Slot = 1 << 63
+// The low 32 bits say which members are here, and the high ones give the position of the first.
+type Group = u64
 
-inline fn member_bit(key: BoxKey) -> Slot { u64(1) << Int(key & ((1 << family_bits) - 1)) }
-inline fn first_position(slot: Slot) -> Int { Int((slot & ~passed_over) >> 32) }
+// Each slot has a clan and its families, and it's empty if those are none. The clan also has the
+// bit `passed_over` if another had to go further on.
+data Slots { clans: List<u64> = [], families: List<Group> = [] } where clans.size == families.size
 
-pub type BoxTable { pub readonly keys: List<BoxKey>, slots: List<Slot> } where slots.size > 0
+const passed_over: u64 = 1 << 63
+const family_bytes = 8
+const slot_bytes = 16
 
-// Two thirds of the slots are left empty, so a search seldom reads a second one. But if the boxes
-// are so scattered that few share a slot, the table is fuller, and takes 10 bytes for each.
-fn slots_for(run_count: Size, key_count: Size) -> Int {
-  min(3 * run_count, key_count + key_count / 4) + 1
-}
+// If the boxes are so scattered that the families and slots would take more than `most_bytes`,
+// there are none, and a key is found by searching the list.
+pub type BoxTable { pub readonly keys: List<BoxKey>, families: List<Group>, slots: Slots }
 
-// The keys keep their order. It may be any, but sorted keys have the longest runs.
-pub fn BoxTable.new(take keys: List<BoxKey>) -> BoxTable {
-  require keys.size < 1 << 31
+// The most that a table takes besides its keys.
+pub fn most_bytes(key_count: Size) -> Int { 11 * key_count + 4096 }
+
+// The keys have to be sorted, with no repeats. The more slots there are for each clan, the fewer
+// searches read a second one.
+pub fn BoxTable.new(take keys: List<BoxKey>, slots_per_clan: Size = 8) -> BoxTable {
+  require keys.size < missing, slots_per_clan >= 1
   claim result.keys == old keys
 
-  jobs = parallel.filled_by(keys.size.ceil_div(keys_per_job), job => {
-    runs_between(keys, job * keys_per_job, min((job + 1) * keys_per_job, keys.size))
-  })
-
-  var slots = List.filled(slots_for(jobs.sum(runs => runs.size), keys.size), empty)
-  for runs in jobs {
-    for i, run in runs {
-      if runs.get(i + prefetch_distance) is some(later) {
-        slots.prefetch(home_slot(keys[first_position(later)], slots.size))
-      }
-
-      var at = home_slot(keys[first_position(run)], slots.size)
-      while slots[at] != empty {
-        slots[at] |= passed_over
-        at = next_slot(at, slots.size)
-      }
-
-      slots[at] = run
-    }
+  counts = parallel.filled_by(keys.size.ceil_div(keys_per_job), job => count_groups(keys, job))
+  var bounds: List<Int> = [0], family_count = 0, clan_count = 0
+  for (families, clans) in counts {
+    (family_count, clan_count) = (family_count + families, clan_count + clans)
+    bounds.push(family_count)
   }
 
-  BoxTable { keys, slots }
+  room = (most_bytes(keys.size) - family_bytes * family_count) / slot_bytes
+  if keys.is_empty() or room <= clan_count + clan_count / 4 {
+    return BoxTable { keys, families: [], slots: Slots {} }
+  }
+
+  var families = List.filled(family_count, u64(0))
+  parallel.parts(edit families, bounds, (job, edit part) => fill_families(keys, job, edit part))
+  slots = Slots.new(keys, families, min(slots_per_clan * clan_count + 1, room))
+  BoxTable { keys, families, slots }
 }
 
-fn runs_between(keys: [BoxKey], start: Int, end: Int) -> List<Slot> {
-  var runs = List<Slot>(), at = start
-  while at < end {
-    var run = (u64(at) << 32) | member_bit(keys[at])
-    at += 1
-    while at < end and keys[at] > keys[at - 1] and (keys[at] ^ keys[at - 1]) >> family_bits == 0 {
-      run |= member_bit(keys[at])
+// Returns how many families and clans begin among a job's keys.
+fn count_groups(keys: [BoxKey], job: Size) -> (Size, Size) {
+  var families = Int(job == 0), clans = Int(job == 0)
+  for at in max(job * keys_per_job, 1)..min((job + 1) * keys_per_job, keys.size) {
+    if keys[at] <= keys[at - 1] { panic("the keys are out of order") }
+    families += Int((keys[at] ^ keys[at - 1]) >> family_bits != 0)
+    clans += Int((keys[at] ^ keys[at - 1]) >> clan_bits != 0)
+  }
+
+  (families, clans)
+}
+
+// Fills in the families that begin among a job's keys. The last may run on into the next job's.
+fn fill_families(keys: [BoxKey], job: Size, edit families: [Group]) {
+  var at = job * keys_per_job
+  while 0 < at < keys.size and (keys[at] ^ keys[at - 1]) >> family_bits == 0 { at += 1 }
+  for edit family in families {
+    var members: u64 = 0
+    (first, name) = (at, keys[at] >> family_bits)
+    while at < keys.size and keys[at] >> family_bits == name {
+      members |= bit_of(keys[at])
       at += 1
     }
 
-    runs.push(run)
+    family = (u64(first) << 32) | members
   }
-
-  runs
 }
 
-// Returns the key's position in `keys`.
-pub inline fn BoxTable.find(self, key: BoxKey) -> Int? {
-  claim if result is some(position) { 0 <= position < @keys.size and @keys[position] == key }
-
-  bit = member_bit(key)
-  var at = home_slot(key, @slots.size)
-  loop {
-    slot = @slots[at]
-    if slot & bit != 0 {
-      position = first_position(slot) + (slot & (bit - 1)).count_ones()
-      if @keys[position] == key { return position }
+fn Slots.new(keys: [BoxKey], families: [Group], slot_count: Size) -> Slots {
+  var clans = List.filled(slot_count, u64(0)), groups = List.filled(slot_count, u64(0))
+  for number, family in families {
+    key = keys[family >> 32]
+    clan = key >> clan_bits
+    var at = Int(home_slot(clan, u32(slot_count)))
+    while groups[at] != 0 and clans[at] & ~passed_over != clan {
+      clans[at] |= passed_over
+      at = next_slot(at, slot_count)
     }
 
-    if slot & passed_over == 0 { return none }
-    at = next_slot(at, @slots.size)
+    if groups[at] == 0 { (clans[at], groups[at]) = (clan, u64(number) << 32) }
+    groups[at] |= bit_of(key >> family_bits)
   }
+
+  Slots { clans, families: groups }
 }
 
-// If this is false, the key isn't here. It reads one slot and takes no branch, so it's a quick way
-// to thin out a list of keys before calling `find`.
-pub inline fn BoxTable.may_have(self, key: BoxKey) -> Bool {
-  @slots[home_slot(key, @slots.size)] & (member_bit(key) | passed_over) != 0
+// Returns each key's position in `keys`, or `missing`.
+pub simd fn BoxTable.find_each(self, wanted: [BoxKey; lanes]) -> [u32; lanes] {
+  simd512.enable()
+  simd.enable_gathers()
+
+  var positions = [missing; lanes]
+  if @slots.clans.is_empty() or @families.is_empty() {
+    for k, key in wanted { positions[k] = @search_list(key) }
+    return positions
+  }
+
+  // No index is past the end. Each `min` only shows that, so that the loads can be gathered.
+  (slot_count, last_slot, last_family) =
+    (u32(@slots.clans.size), u32(@slots.clans.size - 1), u32(@families.size - 1))
+  var homes = [u32(0); lanes], clans = [u64(0); lanes], groups = [u64(0); lanes]
+  for k in 0..lanes { homes[k] = home_slot(wanted[k] >> clan_bits, slot_count) }
+  for k in 0..lanes { clans[k] = @slots.clans[min(homes[k], last_slot)] }
+  for k in 0..lanes { groups[k] = @slots.families[min(homes[k], last_slot)] }
+  for k in 0..lanes { clans[k] ^= wanted[k] >> clan_bits }
+
+  var displaced = masks.bitmask_x32(k => clans[k] > passed_over)
+  for k in 0..lanes {
+    groups[k] = if clans[k] & ~passed_over == 0 { groups[k] } else { 0 }
+  }
+
+  while displaced != 0 {
+    k = displaced.trailing_zeros()
+    displaced &= displaced - 1
+    groups[k] = @families_of(wanted[k] >> clan_bits, homes[k])
+  }
+
+  var numbers = [u32(0); lanes], families = [u64(0); lanes]
+  for k in 0..lanes {
+    numbers[k] = position_in(groups[k], wanted[k] >> family_bits)
+  }
+
+  // Here a missing family reads the last one, which is then ignored.
+  for k in 0..lanes { families[k] = @families[min(numbers[k], last_family)] }
+  for k in 0..lanes {
+    positions[k] = if numbers[k] == missing { missing } else { position_in(families[k], wanted[k]) }
+  }
+
+  positions
+}
+
+inline fn BoxTable.families_of(self, clan: u64, home: u32) -> Group {
+  var at = Int(home)
+  while @slots.clans[at] ^ clan > passed_over { at = next_slot(at, @slots.clans.size) }
+  if @slots.clans[at] & ~passed_over == clan { @slots.families[at] } else { 0 }
+}
+
+fn BoxTable.search_list(self, key: BoxKey) -> u32 {
+  position = @keys.partition_point(other => other < key)
+  if @keys.get(position) == key { u32(position) } else { missing }
 }
 
 // Frees the slots.
 pub fn BoxTable.into_keys(take self) -> List<BoxKey> { take @keys }
 
-// Starts fetching the slot that a later `find` of this key will read first.
-pub inline fn BoxTable.prefetch(self, key: BoxKey) { @slots.prefetch(home_slot(key, @slots.size)) }
+// These only look at a name's last 5 bits.
+inline fn bit_of(name: u64) -> u64 { u64(1) << Int(name % 32) }
+
+inline fn position_in(group: Group, name: u64) -> u32 {
+  up_to_name = u32.wrap(group) <<% Int(~u32.wrap(name) & 31)
+  position = u32.wrap(group >> 32) +% u32(up_to_name.count_ones()) -% 1
+  if up_to_name >> 31 == 1 { position } else { missing }
+}
 
 // The factor is 2^64 over the golden ratio. The hash is scaled to the table, and not masked, so a
 // table needn't be rounded up to a power of two.
-inline fn home_slot(key: BoxKey, slot_count: Size) -> Int {
-  Int(((key >> family_bits) *% 0x9e37_79b9_7f4a_7c15).mul_high(u64(slot_count)))
+inline fn home_slot(clan: u64, slot_count: u32) -> u32 {
+  u32((((clan *% 0x9e37_79b9_7f4a_7c15) >> 32) * u64(slot_count)) >> 32)
 }
 
 inline fn next_slot(at: Int, slot_count: Size) -> Int {

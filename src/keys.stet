@@ -37,8 +37,15 @@ pub inline fn half(key: BoxKey, side: Int) -> BoxKey {
 
 // Returns the box that holds the cell.
 pub inline fn containing(cell: Cell, depth: Depth) -> BoxKey {
-  choices = zip((u64(cell[0]) << 48) | (u64(cell[1]) << 32) | (u64(cell[2]) << 16) | u64(cell[3]))
-  (choices | (u64(1) << max_depth)) >> (max_depth - depth)
+  of_fields(
+    (u64(cell[0]) << 48) | (u64(cell[1]) << 32) | (u64(cell[2]) << 16) | u64(cell[3]),
+    depth,
+  )
+}
+
+// The same, for a cell whose coordinates take 16 bits each, with x at the top.
+pub inline fn of_fields(fields: u64, depth: Depth) -> BoxKey {
+  (zip(fields) | (u64(1) << max_depth)) >> (max_depth - depth)
 }
 
 // Returns the box's lowest cell.

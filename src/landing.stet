@@ -6,16 +6,20 @@
 //
 // There are three ways to fly a sample, each slower and surer than the last. They all give the same
 // answer, and each leaves the samples that it can't decide to the next.
+import masks
+import cpu/simd
+import cpu/simd512
 import ./box_table { BoxTable }
 import ./forecast { Forecaster, Forecasts, width }
 import ./gravity { Batch, Flight, lanes }
 import ./keys { BoxKey, Depth }
 import ./links { Marks, nowhere }
 import ./pruning { Probe }
-import ./region { Candidates, Region }
+import ./region { Candidates, Region, anywhere, certain, possible }
 
 const undecided = nowhere - 1
 const forecasts_per_job = 8
+const pairs_per_job = 4
 
 pub data Model { region: Region, flight: Flight }
 
@@ -38,12 +42,22 @@ pub fn Halves.land(self, probes: [Probe], kept: [Marks]) -> List<u32> {
   var targets = List.filled(probes.size, undecided)
   if probes.size > 2 * lanes and @forecaster is some(forecaster) {
     targets.parallel_chunks(forecasts_per_job * width, (first, edit part) => {
-      @foresee(forecaster, probes[first..first + part.size], kept, edit part)
+      @settle(@foresee(forecaster, probes[first..first + part.size]), kept, edit part)
     })
   }
 
-  decide(probes, edit targets, 2 * lanes, (few, edit found) => @fly_pair(few, kept, edit found))
-  decide(probes, edit targets, lanes, (few, edit found) => @fly_carefully(few, kept, edit found))
+  decide(
+    probes,
+    edit targets,
+    pairs_per_job * 2 * lanes,
+    (few, edit found) => @settle(@fly_pairs(few), kept, edit found),
+  )
+  decide(
+    probes,
+    edit targets,
+    lanes,
+    (few, edit found) => @settle(@fly_carefully(few), kept, edit found),
+  )
   targets
 }
 
@@ -54,7 +68,7 @@ inline fn decide(
   size: Size,
   fly: pure fn([Probe], edit [u32]),
 ) {
-  places = places_where(targets.size, i => targets[i] == undecided)
+  places = places_of(undecided, targets)
   chosen = places.map(place => probes[place])
   var found = List.filled(places.size, undecided)
   found.parallel_chunks(
@@ -64,113 +78,217 @@ inline fn decide(
   for i, place in places { targets[place] = found[i] }
 }
 
-inline fn places_where(count: Size, is_wanted: fn(Int) -> Bool) -> List<u32> {
-  var places = List.filled(count, u32(0)), found = 0
-  for i in 0..count {
-    places[found] = u32(i)
-    found += Int(is_wanted(i))
+simd fn places_of(wanted: u32, values: [u32]) -> List<u32> {
+  simd512.enable()
+
+  var places = List<u32>(), first: Size = 0
+  while first + 64 <= values.size {
+    var found = masks.bitmask_x64(k => values[first + k] == wanted)
+    while found != 0 {
+      places.push(u32(first + found.trailing_zeros()))
+      found &= found - 1
+    }
+
+    first += 64
   }
 
-  places.truncate(found)
+  for at in first..values.size {
+    if values[at] == wanted { places.push(u32(at)) }
+  }
+
   places
 }
 
-fn Halves.foresee(
-  self,
-  forecaster: Forecaster,
-  probes: [Probe],
-  kept: [Marks],
-  edit targets: [u32],
-) {
-  require probes.size == targets.size
+// Where some flights end. Each has a verdict and a box. One that might end in several boxes has the
+// rest in `others`, and `owners` says whose they are.
+data Ends {
+  verdicts: List<u32> = [],
+  boxes: List<BoxKey> = [],
+  others: List<BoxKey> = [],
+  owners: List<u32> = [],
+}
 
-  var starts = [Batch {}; forecast.batches], ends = Forecasts {}, found = Candidates {}
-  var first = 0
-  while first < probes.size {
-    end = min(first + width, probes.size)
+// A flight that only might end in a kept box is undecided. If none of its boxes is kept, it doesn't
+// matter which it ends in.
+simd fn Halves.settle(self, ends: Ends, kept: [Marks], edit targets: [u32]) {
+  require ends.verdicts.size == targets.size
+
+  @number_each(ends.boxes, kept, edit targets)
+  for i, verdict in ends.verdicts {
+    is_open = (verdict == anywhere) | ((verdict == possible) & (targets[i] != nowhere))
+    targets[i] = if is_open { undecided } else { targets[i] }
+  }
+
+  var numbers = List.filled(ends.others.size, u32(0))
+  @number_each(ends.others, kept, edit numbers)
+  for i, owner in ends.owners {
+    targets[owner] = min(targets[owner], max(numbers[i], undecided))
+  }
+}
+
+// Gives each box's number, or `nowhere` if it isn't kept.
+simd fn Halves.number_each(self, boxes: [BoxKey], kept: [Marks], edit numbers: [u32]) {
+  require boxes.size == numbers.size
+
+  var row = [keys.no_box; lanes], first: Size = 0
+  while first + lanes <= boxes.size {
+    for k in 0..lanes { row[k] = boxes[first + k] }
+    found = @number_row(row, kept)
+    for k in 0..lanes { numbers[first + k] = found[k] }
+    first += lanes
+  }
+
+  if first < boxes.size {
+    row[..boxes.size - first].copy_from(boxes[first..])
+    numbers[first..].copy_from(@number_row(row, kept)[..boxes.size - first])
+  }
+}
+
+// No survivor is the parent of `keys.no_box`.
+inline fn Halves.number_row(self, boxes: [BoxKey; lanes], kept: [Marks]) -> [u32; lanes] {
+  require kept.size > 0
+
+  simd512.enable()
+  simd.enable_gathers()
+
+  var parents = [keys.no_box; lanes], numbers = [nowhere; lanes], marks = [u32(0); lanes]
+  for k in 0..lanes { parents[k] = keys.parent(boxes[k]) }
+  positions = @parents.find_each(parents)
+  for k in 0..lanes { numbers[k] = (positions[k] <<% 1) | (u32.wrap(boxes[k]) & 1) }
+
+  // A missing box reads the last marks, which are then ignored.
+  last_row = u32(kept.size - 1)
+  for k in 0..lanes {
+    marks[k] = kept[min(numbers[k] / links.row_length, last_row)] >> Int(numbers[k] & 31)
+  }
+
+  for k in 0..lanes {
+    numbers[k] = if (positions[k] != box_table.missing) & (marks[k] & 1 == 1) {
+      numbers[k]
+    } else {
+      nowhere
+    }
+  }
+
+  numbers
+}
+
+fn Halves.foresee(self, forecaster: Forecaster, probes: [Probe]) -> Ends {
+  var starts = [Batch {}; forecast.batches], forecasts = Forecasts {}, found = Candidates {}
+  var ends = Ends.with_room(probes.size)
+  while ends.verdicts.size < probes.size {
+    next = probes[ends.verdicts.size..].first_items(width)
     for number, edit batch in starts {
-      @start(
-        probes[min(first + number * lanes, end)..min(first + (number + 1) * lanes, end)],
-        edit batch,
-      )
+      @start(next[min(number * lanes, next.size)..].first_items(lanes), edit batch)
     }
 
-    forecaster.fly(starts, edit ends)
-    @model.region.enclose(@model.flight, ends, @depth, edit found)
-    left = @judge(found, kept, edit targets[first..end])
+    forecaster.fly(starts, edit forecasts)
+    @model.region.enclose(@model.flight, forecasts, @depth, edit found)
+    ends.add(found.lowest[..next.size], found.verdict[..next.size])
+    ends.add_others(found, next.size)
 
     // Near the moon, errors grow too fast for a forecast to help. The next probes are from
     // neighboring boxes, so they'd most likely fare no better.
-    first = if 3 * left > 2 * width { end + 3 * width } else { end }
-  }
-}
-
-// Returns how many are left undecided.
-fn Halves.judge(self, found: Candidates, kept: [Marks], edit targets: [u32]) -> Size {
-  require targets.size <= width
-
-  // Most samples land in no box. Which ones do can't be predicted, so they're picked out first.
-  var hopeful = [u8(0); width + 1], unsure = [u8(0); width + 1], hopeful_count = 0, unsure_count = 0
-  for k, edit target in targets {
-    target = nowhere
-    hopeful[hopeful_count] = u8(k)
-    hopeful_count += Int(@parents.may_have(keys.parent(found.lowest[k])))
-    unsure[unsure_count] = u8(k)
-    unsure_count += Int(found.verdict[k] != region.certain)
-  }
-
-  for k in hopeful[..hopeful_count] { targets[k] = @number_of(found.lowest[k], kept) }
-
-  var left: Size = 0
-  for k in unsure[..unsure_count] {
-    if found.verdict[k] == region.anywhere
-        or targets[k] != nowhere
-        or @keeps_any_after(found.lowest[k], found.highest[k], kept) {
-      targets[k] = undecided
-      left += 1
+    if doubt(found) > width {
+      skipped_to = min(ends.verdicts.size + 3 * width, probes.size)
+      ends.verdicts.grow_to(skipped_to, anywhere)
+      ends.boxes.grow_to(skipped_to, keys.no_box)
     }
   }
 
-  left
+  ends
 }
 
-// Whether any box is kept that has some of its axes from `highest`, and the rest from `lowest`.
-inline fn Halves.keeps_any_after(self, lowest: BoxKey, highest: BoxKey, kept: [Marks]) -> Bool {
-  differing = lowest ^ highest
-  all = keys.axes_in(differing)
-  var chosen = all
-  while chosen != 0 {
-    if @number_of(lowest ^ (differing & keys.bits_of(chosen)), kept) != nowhere { return true }
-    chosen = (chosen - 1) & all
+simd fn doubt(found: Candidates) -> u32 {
+  var total: u32 = 0
+  for verdict in found.verdict { total +%= verdict }
+  total
+}
+
+fn Ends.with_room(count: Size) -> Ends {
+  var ends = Ends {}
+  ends.verdicts.reserve(count)
+  ends.boxes.reserve(count)
+  ends
+}
+
+// Adds some flights, with one box each.
+fn Ends.add(edit self, boxes: [BoxKey], verdicts: [u32]) {
+  require boxes.size == verdicts.size
+
+  @boxes.extend(boxes)
+  @verdicts.extend(verdicts)
+}
+
+// For the last `count` flights, adds each box that has some axes from the highest candidate, and
+// the rest from the lowest.
+simd fn Ends.add_others(edit self, found: Candidates, count: Size) {
+  simd512.enable()
+
+  first = @verdicts.size - count
+  for row in 0..forecast.batches {
+    var spread =
+      masks.bitmask_x32(k => found.lowest[row * lanes + k] != found.highest[row * lanes + k])
+    while spread != 0 {
+      k = row * lanes + spread.trailing_zeros()
+      spread &= spread - 1
+      if k >= count { return }
+      differing = found.lowest[k] ^ found.highest[k]
+      all = keys.axes_in(differing)
+      var chosen = all
+      while chosen != 0 {
+        @others.push(found.lowest[k] ^ (differing & keys.bits_of(chosen)))
+        @owners.push(u32(first + k))
+        chosen = (chosen - 1) & all
+      }
+    }
+  }
+}
+
+fn Halves.fly_pairs(self, probes: [Probe]) -> Ends {
+  var ends = Ends.with_room(probes.size), first = Batch {}, second = Batch {}
+  for few in probes.chunks(2 * lanes) {
+    split = min(few.size, lanes)
+    @start(few[..split], edit first)
+    @start(few[split..], edit second)
+    fates = @model.flight.advance_pair(edit first, edit second)
+    @add_landings(edit ends, first, split, u32.wrap(fates.lost), u32.wrap(fates.doubtful))
+    @add_landings(
+      edit ends,
+      second,
+      few.size - split,
+      u32(fates.lost >> lanes),
+      u32(fates.doubtful >> lanes),
+    )
   }
 
-  false
+  ends
 }
 
-fn Halves.fly_pair(self, probes: [Probe], kept: [Marks], edit targets: [u32]) {
-  require probes.size == targets.size, probes.size <= 2 * lanes
-
-  split = min(probes.size, lanes)
-  var first = Batch {}, second = Batch {}
-  @start(probes[..split], edit first)
-  @start(probes[split..], edit second)
-  fates = @model.flight.advance_pair(edit first, edit second)
-  @look_up(first, u32.wrap(fates.lost), kept, edit targets[..split])
-  @look_up(second, u32.wrap(fates.lost >> lanes), kept, edit targets[split..])
-
-  // Whether a doubtful path was lost only matters if it ends in a kept box.
-  for k, edit target in targets {
-    if (fates.doubtful >> k) & 1 == 1 and target != nowhere { target = undecided }
-  }
-}
-
-fn Halves.fly_carefully(self, probes: [Probe], kept: [Marks], edit targets: [u32]) {
-  require probes.size == targets.size, probes.size <= lanes
-
-  var batch = Batch {}
+fn Halves.fly_carefully(self, probes: [Probe]) -> Ends {
+  var ends = Ends {}, batch = Batch {}
   @start(probes, edit batch)
   lost = @model.flight.advance(edit batch)
-  @look_up(batch, lost, kept, edit targets)
+  @add_landings(edit ends, batch, probes.size, lost, 0)
+  ends
+}
+
+// Adds the first `count` lanes of a batch that has been flown.
+simd fn Halves.add_landings(
+  self,
+  edit ends: Ends,
+  batch: Batch,
+  count: Size,
+  lost: u32,
+  doubtful: u32,
+) {
+  var boxes = @model.region.locate_each(batch, @depth), verdicts = [certain; lanes]
+  for k in 0..lanes {
+    boxes[k] = if (lost >> k) & 1 == 1 { keys.no_box } else { boxes[k] }
+    verdicts[k] = if (doubtful >> k) & 1 == 1 { possible } else { certain }
+  }
+
+  ends.add(boxes[..count], verdicts[..count])
 }
 
 // Spare lanes start at the moon's center, and so are lost at once.
@@ -184,23 +302,6 @@ fn Halves.start(self, probes: [Probe], edit batch: Batch) {
 
   @model.region.sample_each(boxes, @depth, numbers, edit batch)
   for k in probes.size..lanes { batch.set(k, [0.0; 4]) }
-}
-
-fn Halves.look_up(self, ends: Batch, lost: u32, kept: [Marks], edit targets: [u32]) {
-  require targets.size <= lanes
-
-  landings = @model.region.locate_each(ends, @depth)
-  for key in landings { @parents.prefetch(keys.parent(key)) }
-  for k, edit target in targets {
-    target = if (lost >> k) & 1 == 1 { nowhere } else { @number_of(landings[k], kept) }
-  }
-}
-
-// No survivor is the parent of `keys.no_box`.
-inline fn Halves.number_of(self, key: BoxKey, kept: [Marks]) -> u32 {
-  position = @parents.find(keys.parent(key)) else return nowhere
-  number = u32(2 * position + keys.side(key))
-  if links.is_marked(kept, number) { number } else { nowhere }
 }
 
 pub inline fn key_of(parents: [BoxKey], half: Int) -> BoxKey {

@@ -17,11 +17,14 @@ pub type Level {
   tested claim @links.is_closed()
   tested claim @survivor_count == @links.kept_count()
 
-// `parents` are the survivors of the depth before this one. If they're sorted, so is the result.
+// `parents` are the survivors of the depth before this one, in order.
 pub fn Level.new(model: Model, take parents: List<BoxKey>, depth: Depth, samples: u32) -> Level {
   tested claim result.depth == depth and result.parents == old parents
 
-  boxes = BoxTable.new(parents)
+  Level.of_table(model, BoxTable.new(parents), depth, samples)
+}
+
+fn Level.of_table(model: Model, take boxes: BoxTable, depth: Depth, samples: u32) -> Level {
   halves = Halves.new(model, boxes, depth)
   var found = Links.new(2 * boxes.keys.size, samples)
   pruning.prune(edit found, samples, (probes, kept) => halves.land(probes, kept))

@@ -1,5 +1,4 @@
 import math { tau }
-import random
 import ./gravity { Batch, Flight }
 import ./region { Region }
 
@@ -57,15 +56,12 @@ test "it agrees with the plain version" {
   }
 }
 
-// Shuffling changes the slots that keys collide in, the block that each box is in, and the order in
-// which boxes are visited.
+// The number of slots decides their order, and which keys collide.
 test "the table's order doesn't change the survivors or their paths" {
-  var parents = every_box(12), rng = random.new(each(1, 2))
-  expected = Level.new(model, parents, 13, 2).survivors()
-  expect expected.size > 500
-  rng.shuffle(edit parents)
-  expect Level.new(model, parents, 13, 2).survivors().sorted_by(survivor => survivor.key)
-    == expected
+  parents = every_box(14).filter(key => key % 8 < 2)
+  expected = Level.new(model, parents, 15, 2).survivors()
+  expect expected.size > 100
+  expect Level.of_table(model, BoxTable.new(parents, each(1, 2, 3)), 15, 2).survivors() == expected
 }
 
 test "a path into a box that didn't survive the last depth is no help" {

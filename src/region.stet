@@ -104,7 +104,7 @@ pub data Candidates {
 // A verdict.
 pub const certain: u32 = 0   // It ends in `lowest`, or in none if that's `keys.no_box`.
 pub const possible: u32 = 1  // It ends in one of the candidates, or in no box.
-pub const anywhere: u32 = 2  // The candidates mean nothing.
+pub const anywhere: u32 = 2  // There are no candidates, since there would be too many.
 
 pub simd fn Region.enclose(
   self,
@@ -117,20 +117,16 @@ pub simd fn Region.enclose(
 
   length = F32(flight.length_unit / @reach * middle)
   speed = F32(flight.speed_unit / @speed * middle)
+  var is_boxed = [u32(0); forecast.width]
+  var low_places = [u32(0); forecast.width]
+  var low_motions = [u32(0); forecast.width]
+  var high_places = [u32(0); forecast.width]
+  var high_motions = [u32(0); forecast.width]
   for k in 0..forecast.width {
     (x_low, x_high) = span(ends.x[k], ends.position_error[k], length)
     (y_low, y_high) = span(ends.y[k], ends.position_error[k], length)
     (vx_low, vx_high) = span(ends.vx[k], ends.velocity_error[k], speed)
     (vy_low, vy_high) = span(ends.vy[k], ends.velocity_error[k], speed)
-    lowest = keys.containing(
-      [cell_near(x_low), cell_near(y_low), cell_near(vx_low), cell_near(vy_low)],
-      depth,
-    )
-    highest = keys.containing(
-      [cell_near(x_high), cell_near(y_high), cell_near(vx_high), cell_near(vy_high)],
-      depth,
-    )
-
     is_narrow = (x_high - x_low < most_span(depth, 0))
       & (y_high - y_low < most_span(depth, 1))
       & (vx_high - vx_low < most_span(depth, 2))
@@ -140,10 +136,17 @@ pub simd fn Region.enclose(
     is_outside = (least(x_high, y_high, vx_high, vy_high) < 0.0)
       | (most(x_low, y_low, vx_low, vy_low) >= F32(grid_side))
     is_gone = (ends.fate[k] == forecast.surely_lost) | (is_outside & (ends.position_error[k] < 1.0))
-    is_sure = is_inside & (ends.fate[k] == forecast.surely_clear) & (lowest == highest)
-    found.lowest[k] = if is_gone { keys.no_box } else { lowest }
-    found.highest[k] = if is_gone { keys.no_box } else { highest }
-    found.verdict[k] = if is_gone | (is_narrow & is_sure) {
+
+    (low_place, high_place) = (two_cells(x_low, y_low), two_cells(x_high, y_high))
+    (low_motion, high_motion) = (two_cells(vx_low, vy_low), two_cells(vx_high, vy_high))
+    (low_places[k], low_motions[k], high_places[k], high_motions[k]) =
+      (low_place, low_motion, high_place, high_motion)
+    is_one = ((low_place ^ high_place) & box_bits(depth, 0))
+        | ((low_motion ^ high_motion) & box_bits(depth, 2))
+      == 0
+    is_sure = is_narrow & is_inside & is_one & (ends.fate[k] == forecast.surely_clear)
+    is_boxed[k] = if is_narrow & (not is_gone) { 1 } else { 0 }
+    found.verdict[k] = if is_gone | is_sure {
       certain
     } else if is_narrow {
       possible
@@ -151,6 +154,22 @@ pub simd fn Region.enclose(
       anywhere
     }
   }
+
+  for k in 0..forecast.width {
+    lowest = keys.of_fields((u64(low_places[k]) << 32) | u64(low_motions[k]), depth)
+    highest = keys.of_fields((u64(high_places[k]) << 32) | u64(high_motions[k]), depth)
+    found.lowest[k] = if is_boxed[k] != 0 { lowest } else { keys.no_box }
+    found.highest[k] = if is_boxed[k] != 0 { highest } else { keys.no_box }
+  }
+}
+
+inline fn two_cells(first: F32, second: F32) -> u32 {
+  (u32(cell_near(first)) << 16) | u32(cell_near(second))
+}
+
+// The bits of `two_cells` that tell one box from another, along this axis and the next.
+inline fn box_bits(depth: Depth, axis: Axis) -> u32 {
+  u32(((grid_side - keys.width(depth, axis)) << 16) | (grid_side - keys.width(depth, axis + 1)))
 }
 
 // Returns the least and the most cells from the region's lower edge. Rounding in here changes them
