@@ -13,6 +13,7 @@ import parallel
 import cpu/simd
 import cpu/simd512
 import ./gravity { lanes }
+import ./key_list { KeyList }
 import ./keys { BoxKey }
 
 const family_bits = 5
@@ -35,16 +36,15 @@ const slot_bytes = 16
 
 // If the boxes are so scattered that the families and slots would take more than `most_bytes`,
 // there are none, and a key is found by searching the list.
-pub type BoxTable { pub readonly keys: List<BoxKey>, families: List<Group>, slots: Slots }
+pub type BoxTable { pub readonly keys: read KeyList, families: List<Group>, slots: Slots }
 
 // The most that a table takes besides its keys.
 pub fn most_bytes(key_count: Size) -> Int { 11 * key_count + 4096 }
 
 // The keys have to be sorted, with no repeats. The more slots there are for each clan, the fewer
 // searches read a second one.
-pub fn BoxTable.new(take keys: List<BoxKey>, slots_per_clan: Size = 8) -> BoxTable {
+pub fn BoxTable.new(keys: KeyList, slots_per_clan: Size = 8) -> BoxTable {
   require keys.size < missing, slots_per_clan >= 1
-  claim result.keys == old keys
 
   counts = parallel.filled_by(keys.size.ceil_div(keys_per_job), job => count_groups(keys, job))
   var bounds: List<Int> = [0], family_count = 0, clan_count = 0
@@ -54,7 +54,7 @@ pub fn BoxTable.new(take keys: List<BoxKey>, slots_per_clan: Size = 8) -> BoxTab
   }
 
   room = (most_bytes(keys.size) - family_bytes * family_count) / slot_bytes
-  if keys.is_empty() or room <= clan_count + clan_count / 4 {
+  if keys.size == 0 or room <= clan_count + clan_count / 4 {
     return BoxTable { keys, families: [], slots: Slots {} }
   }
 
@@ -65,26 +65,26 @@ pub fn BoxTable.new(take keys: List<BoxKey>, slots_per_clan: Size = 8) -> BoxTab
 }
 
 // Returns how many families and clans begin among a job's keys.
-fn count_groups(keys: [BoxKey], job: Size) -> (Size, Size) {
+fn count_groups(keys: KeyList, job: Size) -> (Size, Size) {
   var families = Int(job == 0), clans = Int(job == 0)
   for at in max(job * keys_per_job, 1)..min((job + 1) * keys_per_job, keys.size) {
-    if keys[at] <= keys[at - 1] { panic("the keys are out of order") }
-    families += Int((keys[at] ^ keys[at - 1]) >> family_bits != 0)
-    clans += Int((keys[at] ^ keys[at - 1]) >> clan_bits != 0)
+    if keys.get(at) <= keys.get(at - 1) { panic("the keys are out of order") }
+    families += Int((keys.get(at) ^ keys.get(at - 1)) >> family_bits != 0)
+    clans += Int((keys.get(at) ^ keys.get(at - 1)) >> clan_bits != 0)
   }
 
   (families, clans)
 }
 
 // Fills in the families that begin among a job's keys. The last may run on into the next job's.
-fn fill_families(keys: [BoxKey], job: Size, edit families: [Group]) {
+fn fill_families(keys: KeyList, job: Size, edit families: [Group]) {
   var at = job * keys_per_job
-  while 0 < at < keys.size and (keys[at] ^ keys[at - 1]) >> family_bits == 0 { at += 1 }
+  while 0 < at < keys.size and (keys.get(at) ^ keys.get(at - 1)) >> family_bits == 0 { at += 1 }
   for edit family in families {
     var members: u64 = 0
-    (first, name) = (at, keys[at] >> family_bits)
-    while at < keys.size and keys[at] >> family_bits == name {
-      members |= bit_of(keys[at])
+    (first, name) = (at, keys.get(at) >> family_bits)
+    while at < keys.size and keys.get(at) >> family_bits == name {
+      members |= bit_of(keys.get(at))
       at += 1
     }
 
@@ -92,10 +92,10 @@ fn fill_families(keys: [BoxKey], job: Size, edit families: [Group]) {
   }
 }
 
-fn Slots.new(keys: [BoxKey], families: [Group], slot_count: Size) -> Slots {
+fn Slots.new(keys: KeyList, families: [Group], slot_count: Size) -> Slots {
   var clans = List.filled(slot_count, u64(0)), groups = List.filled(slot_count, u64(0))
   for number, family in families {
-    key = keys[family >> 32]
+    key = keys.get(Int(family >> 32))
     clan = key >> clan_bits
     var at = Int(home_slot(clan, u32(slot_count)))
     while groups[at] != 0 and clans[at] & ~passed_over != clan {
@@ -162,12 +162,15 @@ inline fn BoxTable.families_of(self, clan: u64, home: u32) -> Group {
 }
 
 fn BoxTable.search_list(self, key: BoxKey) -> u32 {
-  position = @keys.partition_point(other => other < key)
-  if @keys.get(position) == key { u32(position) } else { missing }
-}
+  var low = 0, high = @keys.size
+  while low < high {
+    middle = (low + high) / 2
+    if @keys.get(middle) == key { return u32(middle) }
+    if @keys.get(middle) < key { low = middle + 1 } else { high = middle }
+  }
 
-// Frees the slots.
-pub fn BoxTable.into_keys(take self) -> List<BoxKey> { take @keys }
+  missing
+}
 
 // These only look at a name's last 5 bits.
 inline fn bit_of(name: u64) -> u64 { u64(1) << Int(name % 32) }

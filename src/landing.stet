@@ -25,14 +25,14 @@ pub data Model { region: Region, flight: Flight }
 
 pub type Halves { model: Model, forecaster: Forecaster?, parents: read BoxTable, depth: Depth }
 
-pub fn Halves.new(model: Model, parents: BoxTable, depth: Depth) -> Halves {
+pub fn Halves.new(model: Model, parents: BoxTable) -> Halves {
   require 2 * parents.keys.size <= undecided
 
   Halves {
     model,
     forecaster: Forecaster.new(model.flight, model.region.speed / 2.0),
     parents,
-    depth,
+    depth: parents.keys.depth + 1,
   }
 }
 
@@ -297,13 +297,9 @@ fn Halves.start(self, probes: [Probe], edit batch: Batch) {
 
   var boxes = [keys.no_box; lanes], numbers = [u32(0); lanes]
   for k, probe in probes {
-    (boxes[k], numbers[k]) = (key_of(@parents.keys, probe.box), probe.sample)
+    (boxes[k], numbers[k]) = (@parents.keys.half(probe.box), probe.sample)
   }
 
   @model.region.sample_each(boxes, @depth, numbers, edit batch)
   for k in probes.size..lanes { batch.set(k, [0.0; 4]) }
-}
-
-pub inline fn key_of(parents: [BoxKey], half: Int) -> BoxKey {
-  keys.half(parents[half / 2], half % 2)
 }

@@ -1,6 +1,7 @@
 import math { tau }
 import random
 import ./gravity { Moon }
+import ./key_list { KeyList }
 
 const moons = [
   Moon { gm: 96_200.0, radius: 6200.0, turn_rate: tau / 109_080.0 },
@@ -52,23 +53,25 @@ fn compare(seed: u64, depth: Depth, steps: Int, count: Size) {
     family.add(keys.parent(key ^ u64(rng.below(1 << min(depth, 8)))))
   }
 
-  parents = BoxTable.new(family.keys().sorted())
+  sorted = family.keys().sorted()
+  list = KeyList.of(depth - 1, sorted)
+  parents = BoxTable.new(list)
   kept =
     List.filled_by(parents.keys.size / 16 + 1, _ => u32(rng.below(1 << 32) | rng.below(1 << 32)))
-  probes = starts.map(((key, sample)) => Probe { box: plain_number(parents, key), sample })
+  probes = starts.map(((key, sample)) => Probe { box: plain_number(sorted, key), sample })
   expected = landings.map(landing => {
-    number = plain_number(parents, landing else keys.no_box)
+    number = plain_number(sorted, landing else keys.no_box)
     if number != nowhere and links.is_marked(kept, number) { number } else { nowhere }
   })
 
-  expect Halves.new(model, parents, depth).land(probes, kept) == expected
+  expect Halves.new(model, parents).land(probes, kept) == expected
 }
 
 // How many steps it takes to cross the moon's radius at escape speed.
 fn steps_per_radius(edit rng: random.Rng) -> F64 { [8.0, 8.0, 5.0, 30.0, 0.7][rng.below(5)] }
 
-fn plain_number(parents: BoxTable, key: BoxKey) -> u32 {
-  position = parents.keys.find(key / 2) else return nowhere
+fn plain_number(parents: [BoxKey], key: BoxKey) -> u32 {
+  position = parents.find(key / 2) else return nowhere
   u32(2 * position + Int(key % 2))
 }
 

@@ -14,6 +14,10 @@ fn every_box(depth: Depth) -> List<BoxKey> {
   List.filled_by(1 << depth, i => u64((1 << depth) + i))
 }
 
+fn level_at(chosen: Model, parents: [BoxKey], depth: Depth, samples: u32) -> Level {
+  Level.new(chosen, KeyList.of(depth - 1, parents), samples)
+}
+
 fn Level.survivors(self) -> List<Survivor> {
   List.filled_by(@half_count(), half => half).filter_map(half => @survivor(half))
 }
@@ -47,11 +51,11 @@ test "it agrees with the plain version" {
   samples = each(1, 2, 5)
   var parents = every_box(5)
   for depth in 6..=10 {
-    level = Level.new(model, parents, depth, u32(samples))
+    level = level_at(model, parents, depth, u32(samples))
     expected = plain_survivors(parents, depth, samples)
     expect level.survivors() == expected
-    expect level.survivor_count == expected.size and 0 < expected.size < level.half_count()
-    parents = level.survivor_keys()
+    expect level.links.kept_count() == expected.size and 0 < expected.size < level.half_count()
+    parents = level.into_survivors().list()
     expect parents == expected.map(survivor => survivor.key)
   }
 }
@@ -59,16 +63,18 @@ test "it agrees with the plain version" {
 // The number of slots decides their order, and which keys collide.
 test "the table's order doesn't change the survivors or their paths" {
   parents = every_box(14).filter(key => key % 8 < 2)
-  expected = Level.new(model, parents, 15, 2).survivors()
+  expected = level_at(model, parents, 15, 2).survivors()
   expect expected.size > 100
-  expect Level.of_table(model, BoxTable.new(parents, each(1, 2, 3)), 15, 2).survivors() == expected
+  list = KeyList.of(14, parents)
+  found = link_halves(model, BoxTable.new(list, each(1, 2, 3)), 2)
+  expect Level { parents: list, links: found }.survivors() == expected
 }
 
 test "a path into a box that didn't survive the last depth is no help" {
-  whole = Level.new(model, every_box(7), 8, 4).survivors()
+  whole = level_at(model, every_box(7), 8, 4).survivors()
   mover =
     whole.first_where(survivor => survivor.next / 2 != survivor.key / 2) else panic("none move")
-  alone = Level.new(model, [mover.key / 2], 8, 4).survivors()
+  alone = level_at(model, [mover.key / 2], 8, 4).survivors()
   expect alone == plain_survivors([mover.key / 2], 8, 4)
   expect not alone.has(mover)
 }
@@ -76,6 +82,7 @@ test "a path into a box that didn't survive the last depth is no help" {
 test "the deepest boxes can be halved and found" {
   instant = Model { ..model, flight: Flight.new(deimos, 30_000.0, 0.001, 1) }
   key = model.region.locate([20_000.0, 9000.0, 1.0, -2.0], keys.max_depth) else panic("outside")
-  level = Level.new(instant, [key / 2], keys.max_depth, 1)
-  expect level.survivor_count == 2 and level.survivors().has(Survivor { key, sample: 0, next: key })
+  level = level_at(instant, [key / 2], keys.max_depth, 1)
+  expect level.links.kept_count() == 2
+    and level.survivors().has(Survivor { key, sample: 0, next: key })
 }

@@ -108,6 +108,9 @@ pub inline fn Links.get(self, box: u32) -> Link {
   if is_marked(@kept, box) { link } else { Link { ..link, target: nowhere } }
 }
 
+// Frees the links.
+pub fn Links.into_kept(take self) -> List<Marks> { take @kept }
+
 pub fn Links.kept_count(self) -> Size { @kept.sum(marks => marks.count_ones()) }
 
 // Whether each box that's kept links to a box that's kept. This doesn't use `find_broken`, so that
@@ -136,4 +139,15 @@ pub inline fn is_marked(marks: [Marks], box: u32) -> Bool {
 
 pub inline fn unmark(edit marks: [Marks], box: u32) {
   marks[box / row_length] &= ~(u32(1) << Int(box % row_length))
+}
+
+// Calls `visit` with the number of each marked box, in order.
+pub inline fn each_marked(marks: [Marks], visit: fn(Int)) {
+  for row, word in marks {
+    var remaining = word
+    while remaining != 0 {
+      visit(row * row_length + remaining.trailing_zeros())
+      remaining &= remaining - 1
+    }
+  }
 }

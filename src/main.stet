@@ -20,11 +20,13 @@ fn print_search(plan: Plan, format: Format, is_last_only: Bool) {
 }
 
 fn print_progress(level: Level, ending: Ending?) {
-  io.print_error("depth {level.depth}: kept {level.survivor_count} of {level.half_count()} boxes")
+  io.print_error(
+    "depth {level.depth()}: kept {level.links.kept_count()} of {level.half_count()} boxes"
+  )
   match ending {
     some(:nothing_left) => io.print_error("stopped: no box lingers")
     some(:memory_limit(needed)) => io.print_error(
-      "stopped at the memory limit: depth {level.depth} is complete, and depth {level.depth + 1} needs --memory {needed}"
+      "stopped at the memory limit: depth {level.depth()} is complete, and depth {level.depth() + 1} needs --memory {needed}"
     )
     some(:deep_enough) | none => {}
   }

@@ -15,7 +15,7 @@ pub table Format | header: Str {
 
 // Passes the rows to `add` in the level's order. They have no header.
 pub fn write<E>(level: Level, region: Region, format: Format, add: fn([u8]) fails E) {
-  rows = Rows { level, region, format, edges: edge_texts(region, level.depth) }
+  rows = Rows { level, region, format, edges: edge_texts(region, level.depth()) }
   var pieces: List<Text> = List.filled(pieces_at_once, "")
   for start in 0..level.half_count() by pieces_at_once * halves_per_piece {
     pieces.parallel_each((number, edit piece) => {
@@ -34,7 +34,7 @@ type Rows { level: read Level, region: Region, format: Format, edges: List<List<
 
 fn Rows.add(self, edit text: Text, half: Int) {
   survivor = @level.survivor(half) else return
-  depth = @level.depth
+  depth = @level.depth()
   text.add("{depth},{survivor.key}")
   match @format {
     :boxes => for axis, cell in keys.corner(survivor.key, depth) {

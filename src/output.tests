@@ -1,4 +1,5 @@
 import ./gravity { Flight, Moon }
+import ./key_list { KeyList }
 import ./landing { Model }
 
 // There's no gravity, and the flight is so short that each box's center stays in it.
@@ -14,7 +15,7 @@ fn text_of(level: Level, format: Format) -> Text {
 }
 
 test "each format" {
-  level = Level.new(still, [0b1_1001], 5, 1)
+  level = Level.new(still, KeyList.of(4, [0b1_1001]), 1)
   expect text_of(level, :keys) == "5,50\n5,51\n"
   expect text_of(level, :boxes) == "5,50,0,512,-1024,0,-2,0,0,2\n5,51,512,1024,-1024,0,-2,0,0,2\n"
   expect text_of(level, :paths) == "5,50,256,-512,-1,1,50\n5,51,768,-512,-1,1,51\n"
@@ -23,6 +24,6 @@ test "each format" {
 test "a level of many pieces has each row once, in order" {
   count = pieces_at_once * halves_per_piece + 100
   parents = List.filled_by(count / 2, i => u64((1 << 14) + i))
-  expect text_of(Level.new(still, parents, 15, 1), :keys)
+  expect text_of(Level.new(still, KeyList.of(14, parents), 1), :keys)
     == List.filled_by(count, i => "15,{(1 << 15) + i}\n").join("")
 }

@@ -1,5 +1,6 @@
 // Goes down one depth at a time, until it's deep enough, nothing is left or memory runs out.
-import ./keys { BoxKey, Depth }
+import ./key_list { KeyList }
+import ./keys { Depth }
 import ./landing { Model }
 import ./level { Level }
 
@@ -15,19 +16,17 @@ pub type Ending = deep_enough | nothing_left | memory_limit(bytes_needed: Int)
 
 // Calls `report` with each depth once it's complete, and for the last, with why it's the last.
 pub fn run<E>(plan: Plan, report: fn(Level, Ending?) fails E) {
-  var parents: List<BoxKey> = [keys.whole_region]
+  var parents = KeyList.of(0, [keys.whole_region])
   for depth in 1..=plan.final_depth {
     // No depth is begun unless all of it fits.
     invariant bytes_to_halve(parents.size) <= plan.memory
 
-    level = Level.new(plan.model, parents, depth, samples_at(depth, plan.samples))
-    ending = ending_after(plan, depth, level.survivor_count)
+    level = Level.new(plan.model, parents, samples_at(depth, plan.samples))
+    ending = ending_after(plan, depth, level.links.kept_count())
     report(level, ending)
     if ending is not none { return }
 
-    // This level's slots have been freed, so it and the new list together take less than this depth
-    // or the next one needs. Both of those fit.
-    parents = level.survivor_keys()
+    parents = level.into_survivors()
   }
 }
 

@@ -1,5 +1,6 @@
 import math { tau }
 import ./gravity { Flight, Moon }
+import ./keys { BoxKey }
 import ./links
 import ./region { Region }
 
@@ -20,7 +21,11 @@ data Report { depth: Int, survivors: List<BoxKey>, ending: Ending? }
 fn reports_of(chosen: Plan) -> List<Report> {
   var reports = List<Report>()
   run(chosen, (level, ending) => {
-    reports.push(Report { depth: level.depth, survivors: level.survivor_keys(), ending })
+    reports.push(Report {
+      depth: level.depth(),
+      survivors: level.parents.halves(level.links.kept).list(),
+      ending,
+    })
   })
 
   reports
