@@ -3,30 +3,42 @@
 // Prints the boxes that survive at each depth on standard output, and progress on standard error.
 import cli
 import io
-import ./level { Level }
 import ./options { Options }
 import ./output { Format }
-import ./search { Ending, Plan }
+import ./search { Plan, Summary }
 
 fn print_search(plan: Plan, format: Format, is_last_only: Bool) {
-  io.with_stdout(add => add(format.header))
-  search.run(plan, (level, ending) => {
-    if not is_last_only or ending is not none {
-      io.with_stdout(add => output.write(level, plan.model.region, format, add))
-    }
+  print(format.header)
+  region = plan.model.region
+  if format is :paths {
+    search.run_with_paths(plan, (level, summary) => {
+      if not is_last_only or summary.ending is not none { output.write_paths(level, region, print) }
+      print_progress(summary)
+    })
+  } else {
+    search.run_with_keys(plan, (survivors, summary) => {
+      if not is_last_only or summary.ending is not none {
+        if format is :boxes {
+          output.write_boxes(survivors, region, print)
+        } else {
+          output.write_keys(survivors, print)
+        }
+      }
 
-    print_progress(level, ending)
-  })
+      print_progress(summary)
+    })
+  }
 }
 
-fn print_progress(level: Level, ending: Ending?) {
-  io.print_error(
-    "depth {level.depth()}: kept {level.links.kept_count()} of {level.half_count()} boxes"
-  )
+fn print(bytes: [u8]) { io.with_stdout(add => add(bytes)) }
+
+fn print_progress(summary: Summary) {
+  Summary { depth, kept, halves, ending } = summary
+  io.print_error("depth {depth}: kept {kept} of {halves} boxes")
   match ending {
     some(:nothing_left) => io.print_error("stopped: no box lingers")
     some(:memory_limit(needed)) => io.print_error(
-      "stopped at the memory limit: depth {level.depth()} is complete, and depth {level.depth() + 1} needs --memory {needed}"
+      "stopped at the memory limit: depth {depth} is complete, and depth {depth + 1} needs --memory {needed}"
     )
     some(:deep_enough) | none => {}
   }

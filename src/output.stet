@@ -1,11 +1,19 @@
 // Writes one depth's survivors as CSV.
-import ./keys { BoxKey, Depth }
-import ./level { Level }
+import parallel
+import ./key_list { KeyList }
+import ./keys { Axis, BoxKey, Depth }
+import ./level { Level, Survivor }
+import ./links { row_length }
 import ./region { Region }
+import ./sobol
 
 // A few small pieces are formatted at a time, so the text takes little memory however long it is.
-const halves_per_piece = 1024
+const boxes_per_piece = 16 * row_length
 const pieces_at_once = 16
+
+// A float takes at most 25 bytes, so this has room for two and their commas.
+const field_room = 64
+const row_room = 5 * field_room
 
 pub table Format | header: Str {
   boxes          | "depth,key,x_min,x_max,y_min,y_max,vx_min,vx_max,vy_min,vy_max\n"
@@ -13,49 +21,218 @@ pub table Format | header: Str {
   keys           | "depth,key\n"
 }
 
-// Passes the rows to `add` in the level's order. They have no header.
-pub fn write<E>(level: Level, region: Region, format: Format, add: fn([u8]) fails E) {
-  rows = Rows { level, region, format, edges: edge_texts(region, level.depth()) }
-  var pieces: List<Text> = List.filled(pieces_at_once, "")
-  for start in 0..level.half_count() by pieces_at_once * halves_per_piece {
-    pieces.parallel_each((number, edit piece) => {
-      piece.clear()
-      first = start + number * halves_per_piece
-      for half in first..min(first + halves_per_piece, level.half_count()) {
-        rows.add(edit piece, half)
-      }
-    })
-
-    for piece in pieces { add(piece) }
-  }
+// Each of these passes its rows to `add` in order of key. They have no header.
+pub fn write_keys<E>(survivors: KeyList, add: nonblocking fn([u8]) fails E) {
+  write_pieces(
+    survivors.size,
+    add,
+    (first, edit text) => format_boxes(survivors, first, none, edit text),
+  )
 }
 
-type Rows { level: read Level, region: Region, format: Format, edges: List<List<Text>> }
-
-fn Rows.add(self, edit text: Text, half: Int) {
-  survivor = @level.survivor(half) else return
-  depth = @level.depth()
-  text.add("{depth},{survivor.key}")
-  match @format {
-    :boxes => for axis, cell in keys.corner(survivor.key, depth) {
-      text.add(@edges[axis][cell / keys.width(depth, axis)])
-    }
-    :paths => {
-      [x, y, vx, vy] = @region.sample(survivor.key, depth, survivor.sample)
-      text.add(",{x},{y},{vx},{vy},{survivor.next}")
-    }
-    :keys => {}
-  }
-
-  text.push('\n')
+pub fn write_boxes<E>(survivors: KeyList, region: Region, add: nonblocking fn([u8]) fails E) {
+  edges = Fields.new(region, survivors.depth, :edges, survivors.size)
+  write_pieces(
+    survivors.size,
+    add,
+    (first, edit text) => format_boxes(survivors, first, edges, edit text),
+  )
 }
 
-// Many boxes share each pair of edges, so those are turned into text just once.
-fn edge_texts(region: Region, depth: Depth) -> List<List<Text>> {
-  List.filled_by(4, axis => {
-    width = keys.width(depth, axis)
-    List.filled_by(keys.grid_side / width, i => {
-      ",{region.value_at(axis, F64(i * width))},{region.value_at(axis, F64((i + 1) * width))}"
-    })
-  })
+pub fn write_paths<E>(level: Level, region: Region, add: nonblocking fn([u8]) fails E) {
+  starts = Fields.new(region, level.depth(), :starts, level.links.kept_count())
+  write_pieces(
+    level.half_count(),
+    add,
+    (first, edit text) => format_paths(level, first, starts, edit text),
+  )
+}
+
+// `format` fills a piece, starting from the box that it's given, and returns how many bytes it
+// wrote. One set of pieces is written while the next is formatted.
+fn write_pieces<E>(
+  count: Size,
+  add: nonblocking fn([u8]) fails E,
+  format: pure fn(Size, edit [u8]) -> Size,
+) {
+  piece_count = count.ceil_div(boxes_per_piece)
+  room = min(count, boxes_per_piece) * row_room
+  var ready = List<Piece>(), next = List<Piece>()
+  for start in 0..piece_count by pieces_at_once {
+    wanted = min(pieces_at_once, piece_count - start)
+    next.truncate(wanted)
+    while next.size < wanted { next.push(Piece { bytes: List.filled(room, 0), size: 0 }) }
+    parallel.both_complete(
+      () => for piece in ready { add(piece.bytes[..piece.size]) },
+      () => next.parallel_each((number, edit piece) => {
+        piece.size = format((start + number) * boxes_per_piece, edit piece.bytes)
+      }),
+    )
+
+    swap(edit ready, edit next)
+  }
+
+  for piece in ready { add(piece.bytes[..piece.size]) }
+}
+
+data Piece { bytes: List<u8>, size: Size }
+
+simd fn format_boxes(
+  survivors: KeyList,
+  first: Size,
+  edges: read Fields?,
+  edit text: [u8],
+) -> Size {
+  var at: Size = 0
+  for position in first..min(first + boxes_per_piece, survivors.size) {
+    key = survivors.get(position)
+    at = put_key(edit text, at, survivors.depth, key)
+    if edges is some(fields) { at = fields.put(edit text, at, key, 0) }
+    text[at] = '\n'
+    at += 1
+  }
+
+  at
+}
+
+simd fn format_paths(level: Level, first: Size, starts: Fields, edit text: [u8]) -> Size {
+  // The next keys are read at random, so they're all fetched before any is formatted.
+  var survivors = List<Survivor>()
+  survivors.reserve(boxes_per_piece)
+  for half in first..min(first + boxes_per_piece, level.half_count()) {
+    if level.survivor(half) is some(survivor) { survivors.push(survivor) }
+  }
+
+  var at: Size = 0
+  for survivor in survivors {
+    at = put_key(edit text, at, level.depth(), survivor.key)
+    at = starts.put(edit text, at, survivor.key, survivor.sample)
+    text[at] = ','
+    at = put_number(edit text, at + 1, survivor.next)
+    text[at] = '\n'
+    at += 1
+  }
+
+  at
+}
+
+// Each `put` writes at `at`, and returns where its text ends. It may scribble a little past that.
+inline fn put_key(edit text: [u8], at: Size, depth: Depth, key: BoxKey) -> Size {
+  (tens, ones) = (u32(depth / 10 + '0'), u32(depth % 10 + '0'))
+  text.store_le32(at, if depth < 10 { ones | (',' << 8) } else { tens | (ones << 8) | (',' << 16) })
+  put_number(edit text, at + 2 + Int(depth >= 10), key)
+}
+
+const hundred_million: u64 = 100_000_000
+
+inline fn put_number(edit text: [u8], at: Size, number: u64) -> Size {
+  require number > 0
+
+  if number < hundred_million { return put_first_digits(edit text, at, number) }
+  upper = number / hundred_million
+  var end = at
+  if upper < hundred_million {
+    end = put_first_digits(edit text, at, upper)
+  } else {
+    end = put_first_digits(edit text, at, upper / hundred_million)
+    end = put_eight_digits(edit text, end, upper % hundred_million)
+  }
+
+  put_eight_digits(edit text, end, number % hundred_million)
+}
+
+const eight_zeros: u64 = 0x3030_3030_3030_3030
+
+inline fn put_first_digits(edit text: [u8], at: Size, number: u64) -> Size {
+  digits = digits_of(number)
+  zero_count = digits.trailing_zeros() / 8
+  text.store_le64(at, (digits | eight_zeros) >> (8 * zero_count))
+  at + 8 - zero_count
+}
+
+inline fn put_eight_digits(edit text: [u8], at: Size, number: u64) -> Size {
+  text.store_le64(at, digits_of(number) | eight_zeros)
+  at + 8
+}
+
+// Returns a digit in each byte, with the first one lowest.
+inline fn digits_of(number: u64) -> u64 {
+  u64(four_digits[number / 10_000]) | (u64(four_digits[number % 10_000]) << 32)
+}
+
+const four_digits: List<u32> = List.filled_by(10_000, n => {
+  u32((n / 1000) | ((n / 100 % 10) << 8) | ((n / 10 % 10) << 16) | ((n % 10) << 24))
+})
+
+type Content = edges | starts
+
+// Many boxes share each pair of edges, and each sample's place along an axis. So those are turned
+// into text just once, for the first `samples` samples. Others are formatted as they come.
+type Fields {
+  region: Region,
+  depth: Depth,
+  content: Content,
+  samples: Size,
+  texts: [List<Field>; 4],
+}
+
+// The last byte is the text's size.
+type Field = [u8; field_room]
+
+fn Fields.new(region: Region, depth: Depth, content: Content, row_count: Size) -> Fields {
+  // No axis has more places than x.
+  most_samples = min(row_count / 4, keys.grid_side) / place_count(depth, 0)
+  samples = min(most_samples, if content is :edges { 1 } else { 16 })
+  var fields = Fields { region, depth, content, samples, texts: [[], [], [], []] }
+  for axis in 0..4 {
+    places = place_count(depth, axis)
+    texts = parallel.filled_by(
+      samples * places,
+      i => fields.field(axis, i % places * keys.width(depth, axis), i / places),
+    )
+    fields.texts[axis] = texts
+  }
+
+  fields
+}
+
+inline fn place_count(depth: Depth, axis: Axis) -> Int {
+  keys.grid_side >> keys.width_bits(depth, axis)
+}
+
+// `low` is the box's lowest cell along the axis.
+fn Fields.field(self, axis: Axis, low: Int, sample: Int) -> Field {
+  width = F64(keys.width(@depth, axis))
+  text = match @content {
+    :edges => ",{@region.value_at(axis, F64(low))},{@region.value_at(axis, F64(low) + width)}"
+    :starts => ",{@region.value_at(axis, F64(low) + sobol.point(sample)[axis] * width)}"
+  }
+
+  var field = [u8(0); field_room]
+  field[..field_room - 1][..text.size].copy_from(text)
+  field[field_room - 1] = u8(text.size)
+  field
+}
+
+inline fn Fields.put(self, edit text: [u8], start: Size, key: BoxKey, sample: Int) -> Size {
+  corner = keys.corner(key, @depth)
+  var at = start
+  for axis in 0..4 {
+    if sample < @samples {
+      at = put_field(
+        edit text,
+        at,
+        @texts[axis][((sample * keys.grid_side) | corner[axis]) >> keys.width_bits(@depth, axis)],
+      )
+    } else {
+      at = put_field(edit text, at, @field(axis, corner[axis], sample))
+    }
+  }
+
+  at
+}
+
+inline fn put_field(edit text: [u8], at: Size, field: Field) -> Size {
+  text[at..at + field_room].copy_from(field)
+  at + field[field_room - 1]
 }

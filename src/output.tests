@@ -1,3 +1,4 @@
+import random
 import ./gravity { Flight, Moon }
 import ./key_list { KeyList }
 import ./landing { Model }
@@ -8,9 +9,15 @@ const still = Model {
   flight: Flight.new(Moon { gm: 0.0, radius: 1.0, turn_rate: 0.0 }, 1024.0, 0.001, 1),
 }
 
-fn text_of(level: Level, format: Format) -> Text {
+fn text_of(level: Level, format: Format, region: Region = still.region) -> Text {
   var bytes = List<u8>()
-  write(level, still.region, format, piece => bytes.extend(piece))
+  survivors = level.parents.halves(level.links.kept)
+  match format {
+    :boxes => write_boxes(survivors, region, piece => bytes.extend(piece))
+    :paths => write_paths(level, region, piece => bytes.extend(piece))
+    :keys => write_keys(survivors, piece => bytes.extend(piece))
+  }
+
   bytes.utf8_lossy()
 }
 
@@ -22,8 +29,70 @@ test "each format" {
 }
 
 test "a level of many pieces has each row once, in order" {
-  count = pieces_at_once * halves_per_piece + 100
-  parents = List.filled_by(count / 2, i => u64((1 << 14) + i))
-  expect text_of(Level.new(still, KeyList.of(14, parents), 1), :keys)
-    == List.filled_by(count, i => "15,{(1 << 15) + i}\n").join("")
+  count = 2 * pieces_at_once * boxes_per_piece + 100
+  parents = List.filled_by(count / 2, i => u64((1 << 15) + i))
+  expect text_of(Level.new(still, KeyList.of(15, parents), 1), :keys)
+    == List.filled_by(count, i => "16,{(1 << 16) + i}\n").join("")
+}
+
+// The plain version formats each number of each row by itself.
+fn plain_text(level: Level, format: Format, region: Region) -> Text {
+  var text = ""
+  depth = level.depth()
+  for half in 0..level.half_count() {
+    survivor = level.survivor(half) else continue
+    text.add("{depth},{survivor.key}")
+    match format {
+      :boxes => for axis, cell in keys.corner(survivor.key, depth) {
+        text.add(
+          ",{region.value_at(axis, F64(cell))},{region.value_at(axis, F64(cell + keys.width(depth, axis)))}"
+        )
+      }
+      :paths => {
+        [x, y, vx, vy] = region.sample(survivor.key, depth, survivor.sample)
+        text.add(",{x},{y},{vx},{vy},{survivor.next}")
+      }
+      :keys => {}
+    }
+
+    text.push('\n')
+  }
+
+  text
+}
+
+type SomeDepth = Int where 1 <= it <= 60
+
+// The region is printed at any scale that the options allow. At the first depths there are enough
+// rows to share their fields.
+test "the rows are the plain version's" (depth: SomeDepth, count: u8, seed: u64) {
+  var rng = random.new(seed)
+  boxes = List.filled_by(count, _ => u64((1 << (depth - 1)) + rng.below(1 << (depth - 1))))
+  level = Level.new(still, KeyList.of(depth - 1, Set.of(boxes).keys().sorted()), 1)
+  region = Region { reach: 10.0.pow(36.0 * rng.float() - 12.0), speed: 1e-5 * rng.float() + 1e-12 }
+  for format in Format.all {
+    expect text_of(level, format, region) == plain_text(level, format, region)
+  }
+}
+
+test "so they are for paths from early and late samples" {
+  // These flights are so short, and the region so small, that only the boxes' corners miss the
+  // moon.
+  tight = Model {
+    region: Region { reach: 1.0, speed: 2.0 },
+    flight: Flight.new(Moon { gm: 0.0, radius: 1.0, turn_rate: 0.0 }, 1.0, 0.001, 1),
+  }
+
+  level = Level.new(tight, KeyList.of(9, List.filled_by(512, i => u64(512 + i))), 40)
+  samples = List.filled_by(1024, half => level.survivor(half)?.sample else 0)
+  expect samples.has(1) and samples.any(sample => sample >= 16)
+  expect text_of(level, :paths, tight.region) == plain_text(level, :paths, tight.region)
+}
+
+test "numbers of every length" {
+  number = u64(10).pow(each(0..19)) * each(u64(1), 2) - each(u64(0), 1)
+  if number == 0 { return }
+  var text = [u8(0); 32]
+  end = put_number(edit text, 0, number)
+  expect text[..end] == "{number}".bytes
 }

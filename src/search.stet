@@ -1,8 +1,10 @@
 // Goes down one depth at a time, until it's deep enough, nothing is left or memory runs out.
+import parallel
+import ./box_table { BoxTable }
 import ./key_list { KeyList }
 import ./keys { Depth }
 import ./landing { Model }
-import ./level { Level }
+import ./level { Level, link_halves }
 
 pub type FinalDepth = Int where 1 <= it <= keys.max_depth
 pub type Samples = Int where 1 <= it <= 4096
@@ -14,20 +16,48 @@ pub data Plan { model: Model, final_depth: FinalDepth, samples: Samples, memory:
 
 pub type Ending = deep_enough | nothing_left | memory_limit(bytes_needed: Int)
 
-// Calls `report` with each depth once it's complete, and for the last, with why it's the last.
-pub fn run<E>(plan: Plan, report: fn(Level, Ending?) fails E) {
+// `ending` is why this depth is the last, if it is.
+pub data Summary { depth: Depth, kept: Size, halves: Size, ending: Ending? }
+
+// Calls `report` with each depth once it's complete. Its paths take too much memory to keep while
+// the next depth is worked out, so that waits for the report.
+pub fn run_with_paths<E>(plan: Plan, report: fn(Level, Summary) fails E) {
   var parents = KeyList.of(0, [keys.whole_region])
   for depth in 1..=plan.final_depth {
     // No depth is begun unless all of it fits.
     invariant bytes_to_halve(parents.size) <= plan.memory
 
     level = Level.new(plan.model, parents, samples_at(depth, plan.samples))
-    ending = ending_after(plan, depth, level.links.kept_count())
-    report(level, ending)
-    if ending is not none { return }
-
+    summary = summarize(plan, depth, level.links.kept_count(), level.half_count())
+    report(level, summary)
+    if summary.ending is not none { return }
     parents = level.into_survivors()
   }
+}
+
+// The same, with only each depth's keys. The next depth needs those anyway, so it's worked out
+// while they're reported.
+pub fn run_with_keys<E>(plan: Plan, report: nonblocking fn(KeyList, Summary) fails E) {
+  var survivors = KeyList.of(0, [keys.whole_region]), last: Summary? = none
+  for depth in 1..=plan.final_depth {
+    invariant bytes_to_halve(survivors.size) <= plan.memory
+
+    (_, kept) = parallel.both_complete(
+      () => if last is some(summary) { report(survivors, summary) },
+      () => link_halves(plan.model, BoxTable.new(survivors), samples_at(depth, plan.samples))
+        .into_kept(),
+    )
+
+    half_count = 2 * survivors.size
+    survivors = survivors.halves(kept)
+    summary = summarize(plan, depth, survivors.size, half_count)
+    if summary.ending is not none { return report(survivors, summary) }
+    last = summary
+  }
+}
+
+inline fn summarize(plan: Plan, depth: Depth, kept: Size, halves: Size) -> Summary {
+  Summary { depth, kept, halves, ending: ending_after(plan, depth, kept) }
 }
 
 // This only looks at counts, and never at the allocator, so every run stops at the same depth.

@@ -18,16 +18,25 @@ const rough = Plan {
 
 data Report { depth: Int, survivors: List<BoxKey>, ending: Ending? }
 
+// Both ways of running have to report the same.
 fn reports_of(chosen: Plan) -> List<Report> {
-  var reports = List<Report>()
-  run(chosen, (level, ending) => {
+  var reports = List<Report>(), others = List<Report>()
+  run_with_keys(chosen, (survivors, summary) => {
+    expect summary.kept == survivors.size
+    expect summary.halves == 2 * (reports.last()?.survivors.size else 1)
     reports.push(Report {
-      depth: level.depth(),
-      survivors: level.parents.halves(level.links.kept).list(),
-      ending,
+      depth: summary.depth,
+      survivors: survivors.list(),
+      ending: summary.ending,
     })
   })
 
+  run_with_paths(chosen, (level, summary) => {
+    survivors = level.parents.halves(level.links.kept).list()
+    others.push(Report { depth: summary.depth, survivors, ending: summary.ending })
+  })
+
+  expect others == reports
   reports
 }
 
