@@ -5,15 +5,21 @@
 // give the same answer. The rest are flown for real. So a forecast never changes a result, as long
 // as the bound holds, and each term of it is a worst case and not an estimate.
 //
-// Lengths are in radii and times in steps, as in a flight. Suppose that the real path isn't lost,
-// and that the two are e apart in position and d in velocity. Turning a velocity keeps its length,
-// so a step gives
+// Lengths are in radii and times in steps, as in a flight. But the frame doesn't turn, which saves
+// operations. With z = x + iy, and t for `Flight.turn`, Boris's step under an acceleration a is
+//
+//   (1 + it) z[k + 1] - 2 z[k] + (1 - it) z[k - 1] = a
+//
+// Turning each z[k] by k times atan t makes that exactly a plain leapfrog, with a tide that turns.
+//
+// Suppose that the real path isn't lost, and that the two are e apart in position and d in
+// velocity. Then a step gives
 //
 //   d <= d + L e + (what a step rounds off the velocity)
 //   e <= e + d   + (what a step rounds off the position)
 //
-// where L = 2 gm / r^3 + tide is the most that the pull can change over a unit of length. While e
-// is within `tube`, r is nearly the forecast's own. Beyond that, the forecast says nothing.
+// where L = 2 gm / r^3 + tide is the most that the acceleration can change over a unit of length.
+// While e is within `tube`, r is nearly the forecast's own. Beyond that, the forecast says nothing.
 import cpu/simd512
 import ./gravity { Batch, Flight, lanes }
 
@@ -22,8 +28,11 @@ pub const batches = 3
 pub const width = batches * lanes
 
 // The bound is brought up to date once in this many steps.
-const stride = 4
+const stride = 6
 const strides_per_look = 16
+
+// The position's error is carried this many steps ahead, where it's the mean over the next stride.
+const lead = F64(stride - 1) / 2.0
 
 const tube = 0.01
 
@@ -59,84 +68,106 @@ pub const unsure: u32 = 0
 pub const surely_lost: u32 = 1
 pub const surely_clear: u32 = 2
 
-pub type Forecaster { pub readonly flight: Flight, motion: Motion, bound: Bound }
-
-data Motion { series: [F32; 5], turn: F32, coriolis: F32, damping: F32, damped_tide: F32 }
-
-// A stride adds `by_speed` times the speed squared, and so on.
-data Rounding { by_speed: F32, by_distance: F32, fixed: F32 }
-
-data Bound {
-  velocity: Rounding,
-  position: Rounding,
-  head_start: F32,
-  stretch: [F32; 3],  // L times `stride`, as a polynomial in the pull
-  crash_pull: F32,
-  most_pull: F32,  // the greatest acceleration on a path that isn't lost
+// Here `gm` is a little less than the moon's, by the cosine of a step's turn.
+pub type Forecaster {
+  flight: Flight,
+  gm: F64,
+  series: [F32; 5],
+  turns: Turns,
+  tides: List<Tide>,
+  bound: Bound,
 }
+
+// These are of the angle that the frame turns by in a step, and in the whole flight.
+data Turns { sin: F64, versine: F64, whole_cos: F64, whole_sin: F64 }
+
+// At one step, the tide accelerates x by xx x + xy y, and y by xy x + (xx + more_yy) y.
+data Tide { xx: F32, xy: F32, more_yy: F32 }
 
 // Returns none if the steps are too rough or too many for the bound to be of use, or if the numbers
 // could leave the range of single precision. The bound holds at any speed, but it's tightest for
 // those near `usual_speed`, which is in m/s.
 pub fn Forecaster.new(flight: Flight, usual_speed: F64) -> Forecaster? {
-  (gm, tide, turn) = (2.0 * flight.half_gm, 2.0 * flight.half_tide, flight.turn)
   speed = usual_speed / flight.speed_unit
-  is_suited = 2 * stride <= flight.steps <= 1 << 14
-    and 1e-12 <= gm <= 1.0 / 32.0
-    and (turn == 0.0 or 1e-12 <= turn <= 1.0 / 16.0)
+  is_suited = 8 <= flight.steps <= 1 << 14
+    and 1e-12 <= 2.0 * flight.half_gm <= 1.0 / 64.0
+    and (flight.turn == 0.0 or 1e-12 <= flight.turn <= 1.0 / 16.0)
     and 1e-9 <= speed <= 1e3
     and flight.reach <= 1e5
   if not is_suited { return none }
 
-  // This is gm (e + 51/64)^-1.5, fitted at Chebyshev's points for e within 3/64 of 0.
+  angle = flight.turn.atan()
+  whole = F64(flight.steps) * angle
+
+  // The versine is 1 - cos, and this way it loses no digits.
+  versine = 2.0 * (angle / 2.0).sin().powi(2)
+  turns = Turns { sin: angle.sin(), versine, whole_cos: whole.cos(), whole_sin: whole.sin() }
+  (gm, outward, inward) =
+    (2.0 * flight.half_gm * angle.cos(), 2.0 * flight.half_tide * angle.cos(), 2.0 * versine)
+  tides = List.filled_by(flight.steps, step => {
+    (cos, sin) = ((F64(step) * angle).cos(), (F64(step) * angle).sin())
+    Tide {
+      xx: F32(outward * cos * cos - inward),
+      xy: F32(outward * cos * sin),
+      more_yy: F32(outward * (sin * sin - cos * cos)),
+    }
+  })
+
+  // This is -gm (e + 51/64)^-1.5, fitted at Chebyshev's points for e within 3/64 of 0.
   var series = [F32(0); 5]
   for i, term in [1.4057713785, -2.6461399310, 4.1508114932, -6.1096993315, 8.6237468087] {
-    series[i] = F32(gm * term)
+    series[i] = F32(-gm * term)
   }
 
-  damping = 1.0 / (1.0 + turn * turn)
-  motion = Motion {
+  // `outward` is about three times `inward`, so the tide is strongest along the line to the planet.
+  Forecaster {
+    flight,
+    gm,
     series,
-    turn: F32(turn),
-    coriolis: F32(turn * damping),
-    damping: F32(damping),
-    damped_tide: F32(tide * damping),
+    turns,
+    tides,
+    bound: Bound.new(gm, outward - inward, angle, flight.reach, speed),
   }
-
-  Forecaster { flight, motion, bound: Bound.new(gm, tide, turn, flight.reach, speed) }
 }
 
-fn Bound.new(gm: F64, tide: F64, turn: F64, reach: F64, speed: F64) -> Bound {
+// Speeds and distances are squared, and a pull is gm / r^3.
+data Bound {
+  // What a stride rounds off the velocity, from the speed at its start.
+  by_speed: F32,
+  fixed: F32,
+  // What it rounds off the position, from that and the distance.
+  by_velocity: F32,
+  by_distance: F32,
+  // A constant error in the pull, or in the drift, acts like one that's there from the start.
+  first_position_error: F32,
+  first_velocity_error: F32,
+  stretch: [F32; 3],       // L times `stride`, as a polynomial in the pull
+  tide_rounding: F32,      // the most that's lost by taking the tide off an acceleration
+  crash_pull: F32,         // a stride whose pull seems to be greater went into the moon
+  most_acceleration: F32,  // on a path that isn't lost
+}
+
+fn Bound.new(gm: F64, tide: F64, angle: F64, reach: F64, speed: F64) -> Bound {
   steps = F64(stride)
   mean_steps = (steps + 1.0) / 2.0
-  crash_pull = 1.0001 * gm / (1.0 - tube).powi(3)
-  most_tide = tide * (reach + tube)
-  most_pull = crash_pull + most_tide
+  most_tide = tide * (reach + tube) * 2.0.sqrt()
+  tide_rounding = 4.0 * ulp * tide
+  crash_pull = 1.0001 * gm / (1.0 - tube).powi(3) + 2.0 * steps * angle * tide + 2.0 * tide_rounding
+  most_acceleration = crash_pull + most_tide
 
-  // A step rounds each part of the velocity twice, and the Coriolis terms add a little. `skew` is
-  // how much the speeds within a step can exceed the one that's measured, because of those terms.
-  skew = 1.0 + 5.0 * turn
-  per_speed = (2.0 + 10.0 * turn) * skew * ulp
+  // A step rounds each part of the velocity twice. The moon adds an error of its own, and speed
+  // during the stride. With g for its pull, its acceleration g r is at most 4g / 3 + gm / 12.
+  per_speed = 2.0 * ulp
+  per_gravity = pulls_differ + mean_steps * per_speed
+  per_tide = 6.0 * ulp + mean_steps * per_speed
 
-  // The moon's pull adds an error of its own, and speed during the stride. With g = gm / r^3, it's
-  // at most 4g / 3 + gm / 12. The first part acts like an error in position that's there all along.
-  per_pull = pulls_differ + mean_steps * per_speed
-  head_start = per_pull * 2.0 / 3.0
+  // A root is below its tangent: v <= v^2 / 2s + s / 2, for any s.
+  by_speed = steps * per_speed / (2.0 * speed)
+  fixed = steps * (per_speed * speed / 2.0 + per_gravity * gm / 12.0 + per_tide * most_tide)
 
-  // A root is bounded by its tangent: v <= v^2 / 2s + s / 2, for any s.
-  velocity_by_speed = steps * per_speed / (2.0 * speed)
-  velocity_fixed = steps * (
-    per_speed * speed / 2.0 + per_pull * gm / 12.0
-      + (3.0 * ulp + mean_steps * per_speed) * most_tide
-  )
-
-  // A step rounds the position once. The distance grows during the stride, and y's speed is rounded
-  // on its way in.
+  // A step rounds the position once, and the distance grows during the stride.
   distance = reach.sqrt()
-  per_stride_speed = steps * (mean_steps + 2.5) * skew * ulp
-  position_by_speed = per_stride_speed / (2.0 * speed)
-  position_fixed =
-    steps * ulp * distance / 2.0 + per_stride_speed * (speed / 2.0 + steps * most_pull)
+  drift = ulp * (distance / 2.0 + mean_steps * steps * most_acceleration)
 
   // Within a stride the errors feed each other, which makes L act like L / (1 - feedback L). That's
   // at most L + bend L^2, up to the greatest L outside the moon.
@@ -145,37 +176,25 @@ fn Bound.new(gm: F64, tide: F64, turn: F64, reach: F64, speed: F64) -> Bound {
   bend = feedback / (1.0 - feedback * (by_pull * crash_pull + tide))
 
   Bound {
-    velocity: Rounding {
-      by_speed: F32(velocity_by_speed),
-      by_distance: 0.0,
-      fixed: F32(velocity_fixed),
-    },
-    position: Rounding {
-      by_speed: F32(position_by_speed + F64(lead) * velocity_by_speed),
-      by_distance: F32(steps * ulp / (2.0 * distance)),
-      fixed: F32(position_fixed + F64(lead) * velocity_fixed),
-    },
-    head_start: F32(head_start),
+    by_speed: F32(by_speed),
+    fixed: F32(fixed),
+    by_velocity: F32(lead + mean_steps * ulp / per_speed),
+    by_distance: F32(steps * ulp / (2.0 * distance)),
+    first_position_error: F32(per_gravity * 2.0 / 3.0),
+    first_velocity_error: F32(drift),
     stretch: [
       F32(steps * (tide + bend * tide * tide)),
       F32(steps * by_pull * (1.0 + 2.0 * bend * tide)),
       F32(steps * bend * by_pull * by_pull),
     ],
+    tide_rounding: F32(tide_rounding),
     crash_pull: F32(crash_pull),
-    most_pull: F32(most_pull),
+    most_acceleration: F32(most_acceleration),
   }
 }
 
-// The position's error is carried this many steps ahead, where it's the mean over the next stride.
-const lead = F32(stride - 1) / 2.0
-
-// `w` is vy less turn times vx, which saves operations.
-data Paths {
-  x: Row = [0.0; width],
-  y: Row = [0.0; width],
-  vx: Row = [0.0; width],
-  w: Row = [0.0; width],
-}
+// A velocity is the drift that has just been made.
+data Paths { x: Row, y: Row, vx: Row, vy: Row }
 
 // What's known about each path so far. Speeds and distances are squared.
 data Track {
@@ -183,32 +202,29 @@ data Track {
   velocity_error: Row = [0.0; width],
   fastest: Row = [0.0; width],
   farthest: Row = [0.0; width],
-  strongest: Row = [0.0; width],          // the greatest pull
+  before: Row = [0.0; width],  // the distance before the first drift, where the real path never was
+  strongest: Row = [0.0; width],  // no less than the greatest pull
   strongest_in_tube: Row = [0.0; width],  // the same, while the bound was within `tube`
 }
 
 pub simd fn Forecaster.fly(self, starts: [Batch; batches], edit ends: Forecasts) {
   simd512.enable()
 
-  @launch(starts, edit ends)
-  var paths = Paths { x: ends.x, y: ends.y, vx: ends.vx, w: ends.vy }, track = Track {}
-  track.position_error = [@bound.head_start; width]
+  var track = Track {}
+  @launch(starts, edit ends, edit track)
+  var paths = Paths { x: ends.x, y: ends.y, vx: ends.vx, vy: ends.vy }
+  for done in 0..@tides.size by stride {
+    for k in 0..width { @add_rounding(paths, edit track, k) }
 
-  // Starting rounds off no more than two steps do.
-  for k in 0..width { @add_rounding(paths, edit track, k, 2.0 / F32(stride)) }
-  for k in 0..width { track.strongest[k] = @pull(square(paths.x[k], paths.y[k])) }
-  for k in 0..width {
-    paths.x[k] = paths.vx[k].mul_add(0.5, paths.x[k])
-    paths.y[k] = paths.w[k].mul_add(0.5, paths.y[k])
-    paths.w[k] = (-@motion.turn).mul_add(paths.vx[k], paths.w[k])
-  }
+    // A step works out the tide less the pull in one go, so the pull has to be taken back out.
+    var least = [F32.infinity(); width], most_xx = -F32.infinity()
+    for tide in @tides[done..].first_items(stride) {
+      @step(tide, edit paths, edit least)
+      most_xx = greater(tide.xx, most_xx)
+    }
 
-  for done in 0..@flight.steps by stride {
-    for k in 0..width { @add_rounding(paths, edit track, k, 1.0) }
-
-    var strongest = [F32(0); width]
-    for _ in 0..min(stride, @flight.steps - done) { @step(edit paths, edit strongest) }
-    for k in 0..width { @stretch(edit track, k, strongest[k]) }
+    most_xx += @bound.tide_rounding
+    for k in 0..width { @stretch(edit track, k, most_xx - least[k]) }
     if (done / stride + 1) % strides_per_look == 0 and @is_all_over(track) {
       track.position_error = [F32.infinity(); width]
       break
@@ -218,50 +234,56 @@ pub simd fn Forecaster.fly(self, starts: [Batch; batches], edit ends: Forecasts)
   @finish(paths, track, edit ends)
 }
 
-inline fn Forecaster.launch(self, starts: [Batch; batches], edit ends: Forecasts) {
-  (per_length, per_speed) = (1.0 / @flight.length_unit, 1.0 / @flight.speed_unit)
+// A flight begins and ends in the middle of a drift. A forecast covers the whole of both drifts.
+// This leaves the paths in `ends`, where the first drift ends, and rounds each number only once.
+simd fn Forecaster.launch(self, starts: [Batch; batches], edit ends: Forecasts, edit track: Track) {
+  simd512.enable()
+
+  (length, half_speed) = (1.0 / @flight.length_unit, 0.5 / @flight.speed_unit)
+  (sin, versine) = (@turns.sin, @turns.versine)
   for number in 0..batches {
     for k in 0..lanes {
-      ends.x[number * lanes + k] = F32(starts[number].x[k] * per_length)
-      ends.y[number * lanes + k] = F32(starts[number].y[k] * per_length)
-      ends.vx[number * lanes + k] = F32(starts[number].vx[k] * per_speed)
-      ends.vy[number * lanes + k] = F32(starts[number].vy[k] * per_speed)
+      (x, y) = (starts[number].x[k] * length, starts[number].y[k] * length)
+      (dx, dy) = (starts[number].vx[k] * half_speed, starts[number].vy[k] * half_speed)
+      ends.x[number * lanes + k] = F32(x + dx)
+      ends.y[number * lanes + k] = F32(y + dy)
+      ends.vx[number * lanes + k] = F32(versine.mul_add(x - dx, (-sin).mul_add(y - dy, dx + dx)))
+      ends.vy[number * lanes + k] = F32(versine.mul_add(y - dy, sin.mul_add(x - dx, dy + dy)))
     }
+  }
+
+  for k in 0..width {
+    track.before[k] = square(ends.x[k] - ends.vx[k], ends.y[k] - ends.vy[k])
+    d = (ends.vx[k].abs() + ends.vy[k].abs()).mul_add(F32(ulp), @bound.first_velocity_error)
+    e = (ends.x[k].abs() + ends.y[k].abs()).mul_add(F32(ulp), @bound.first_position_error)
+    (track.velocity_error[k], track.position_error[k]) = (d, d.mul_add(F32(lead), e))
   }
 }
 
-// This is Boris's kick and a whole drift, with the equations solved for the new velocity. Each loop
-// is short, so that the vectors' operations come in turn and none waits for its own last one.
-inline fn Forecaster.step(self, edit paths: Paths, edit strongest: Row) {
-  var pull = [F32(0); width]
-  var miss = [F32(0); width]
-  var cube = [F32(0); width]
-  var pulled = [F32(0); width]
-  for k in 0..width { pull[k] = square(paths.x[k], paths.y[k]) }
-  for k in 0..width { (miss[k], cube[k]) = guess_root(pull[k]) }
-  for k in 0..width { pull[k] = @series(miss[k]) * cube[k] }
+// Each loop is short, so that the vectors' operations come in turn and none waits for its own last.
+inline fn Forecaster.step(self, tide: Tide, edit paths: Paths, edit least: Row) {
+  var rate = [F32(0); width], miss = [F32(0); width], cube = [F32(0); width]
+  for k in 0..width { rate[k] = square(paths.x[k], paths.y[k]) }
+  for k in 0..width { (miss[k], cube[k]) = guess_root(rate[k]) }
+  for k in 0..width { rate[k] = @series_at(miss[k]).mul_add(cube[k], tide.xx) }
+  for k in 0..width { least[k] = lesser(rate[k], least[k]) }
   for k in 0..width {
-    strongest[k] = greater(pull[k], strongest[k])
-    pulled[k] = (-pull[k]).mul_add(paths.y[k], paths.w[k])
-    pull[k] = (-@motion.damping).mul_add(pull[k], @motion.damped_tide)
+    paths.vx[k] = rate[k].mul_add(paths.x[k], tide.xy.mul_add(paths.y[k], paths.vx[k]))
   }
 
   for k in 0..width {
-    turned = @motion.coriolis.mul_add(pulled[k] + paths.w[k], paths.vx[k])
-    paths.vx[k] = pull[k].mul_add(paths.x[k], turned)
+    paths.vy[k] =
+      (rate[k] + tide.more_yy).mul_add(paths.y[k], tide.xy.mul_add(paths.x[k], paths.vy[k]))
   }
 
-  for k in 0..width {
-    paths.w[k] = (-2.0 * @motion.turn).mul_add(paths.vx[k], pulled[k])
-    paths.y[k] += (-@motion.turn).mul_add(paths.vx[k], pulled[k])
-    paths.x[k] += paths.vx[k]
-  }
+  for k in 0..width { paths.x[k] += paths.vx[k] }
+  for k in 0..width { paths.y[k] += paths.vy[k] }
 }
 
 // Returns gm / r^3.
 inline fn Forecaster.pull(self, r_squared: F32) -> F32 {
   (miss, cube) = guess_root(r_squared)
-  @series(miss) * cube
+  -@series_at(miss) * cube
 }
 
 // Halving a float's bits gives a guess g at 1 / r, with (g r)^2 from 48/64 to 54/64. Returns how
@@ -272,20 +294,22 @@ inline fn guess_root(r_squared: F32) -> (F32, F32) {
   (outside.mul_add(guess * guess, -51.0 / 64.0), guess * guess * guess)
 }
 
-inline fn Forecaster.series(self, miss: F32) -> F32 {
-  [a, b, c, d, e] = @motion.series
+inline fn Forecaster.series_at(self, miss: F32) -> F32 {
+  [a, b, c, d, e] = @series
   e.mul_add(miss, d).mul_add(miss, c).mul_add(miss, b).mul_add(miss, a)
 }
 
 // Counts a stride's roundings as if they all came at its start, which can only make them grow more.
-inline fn Forecaster.add_rounding(self, paths: Paths, edit track: Track, k: Int, strides: F32) {
-  (speed, distance) = (square(paths.vx[k], paths.w[k]), square(paths.x[k], paths.y[k]))
+inline fn Forecaster.add_rounding(self, paths: Paths, edit track: Track, k: Int) {
+  (speed, distance) = (square(paths.vx[k], paths.vy[k]), square(paths.x[k], paths.y[k]))
   track.fastest[k] = greater(speed, track.fastest[k])
   track.farthest[k] = greater(distance, track.farthest[k])
-  (velocity, position) = (@bound.velocity, @bound.position)
-  track.velocity_error[k] += strides * velocity.by_speed.mul_add(speed, velocity.fixed)
-  track.position_error[k] += strides
-    * position.by_speed.mul_add(speed, position.by_distance.mul_add(distance, position.fixed))
+  rounded = @bound.by_speed.mul_add(speed, @bound.fixed)
+  track.velocity_error[k] += rounded
+  track.position_error[k] = @bound.by_velocity.mul_add(
+    rounded,
+    @bound.by_distance.mul_add(distance, track.position_error[k]),
+  )
 }
 
 // Lets the errors grow for a stride, in which the pull was at most `pull`.
@@ -301,7 +325,7 @@ inline fn Forecaster.stretch(self, edit track: Track, k: Int, pull: F32) {
   }
 }
 
-// Whether going on could tell no more about any path.
+// Whether going on could tell little more about any path.
 inline fn Forecaster.is_all_over(self, track: Track) -> Bool {
   corner = F32(2.0 * @flight.reach * @flight.reach)
   var going: u32 = 0
@@ -316,32 +340,40 @@ inline fn Forecaster.is_all_over(self, track: Track) -> Bool {
 }
 
 inline fn Forecaster.finish(self, paths: Paths, track: Track, edit ends: Forecasts) {
-  (turn, steps) = (@motion.turn, F32(stride))
-  (gm, reach) = (F32(2.0 * @flight.half_gm), F32(@flight.reach))
+  (turn, steps, gm, reach) = (F32(@flight.turn), F32(stride), F32(@gm), F32(@flight.reach))
+  (sin, versine) = (F32(@turns.sin), F32(@turns.versine))
+  (whole_cos, whole_sin) = (F32(@turns.whole_cos), F32(@turns.whole_sin))
   for k in 0..width {
-    // The last drift was a whole one, and the flight's is a half.
-    (vx, vy) = (paths.vx[k], turn.mul_add(paths.vx[k], paths.w[k]))
+    // This undoes what `launch` did, and then the whole flight's turn.
+    (x_before, y_before) = (paths.x[k] - paths.vx[k], paths.y[k] - paths.vy[k])
+    vx = versine.mul_add(x_before, sin.mul_add(y_before, paths.vx[k]))
+    vy = versine.mul_add(y_before, (-sin).mul_add(x_before, paths.vy[k]))
     (x, y) = (vx.mul_add(-0.5, paths.x[k]), vy.mul_add(-0.5, paths.y[k]))
-    (ends.x[k], ends.y[k], ends.vx[k], ends.vy[k]) = (x, y, vx, vy)
+    (ends.x[k], ends.y[k]) =
+      (whole_cos.mul_add(x, whole_sin * y), whole_cos.mul_add(y, -whole_sin * x))
+    (ends.vx[k], ends.vy[k]) =
+      (whole_cos.mul_add(vx, whole_sin * vy), whole_cos.mul_add(vy, -whole_sin * vx))
 
-    // These allow for that, and for a few more roundings by the caller.
-    fastest = (1.0 + turn) * track.fastest[k].sqrt() + steps * @bound.most_pull
-    farthest = greater(square(paths.x[k], paths.y[k]), track.farthest[k]).sqrt()
-    d = F32(slack) * track.velocity_error[k] + F32(8.0 * ulp) * fastest
-    e = F32(slack) * (track.position_error[k] - lead * track.velocity_error[k])
-      + F32(8.0 * ulp) * (farthest + fastest)
+    // Within a stride, a path bulges no further than its acceleration allows. The speed is in the
+    // turning frame. The errors allow for the roundings just above, and a few more by the caller.
+    last = square(paths.x[k], paths.y[k])
+    farthest = greater(greater(last, track.before[k]), track.farthest[k]).sqrt()
+      + steps * steps / 8.0 * @bound.most_acceleration
+    fastest = track.fastest[k].sqrt() + steps * @bound.most_acceleration + turn * farthest
+    e = F32(slack) * (track.position_error[k] - F32(lead) * track.velocity_error[k])
+      + F32(16.0 * ulp) * (farthest + fastest)
+    d = F32(slack) * track.velocity_error[k] + turn * e + F32(16.0 * ulp) * fastest
     is_bounded = is_in_tube(track.position_error[k]) & (e + d < 1.0)
     ends.position_error[k] = if is_bounded { e } else { F32.infinity() }
     ends.velocity_error[k] = if is_bounded { d } else { F32.infinity() }
 
-    // A line of length v can't touch the moon if its ends are over 1 + v^2 / 8 from the center. And
-    // between two strides, a path bulges no further from their line than its acceleration allows.
+    // A line of length v can't touch the moon if its ends are over 1 + v^2 / 8 from the center.
     clearance = 1.0001 + e + (fastest + d) * (fastest + d) / 8.0
-    bulge = steps * steps / 8.0 * (@bound.most_pull + 2.0 * turn * fastest)
-    strongest = greater(@pull(square(x, y)), track.strongest[k])
     is_clear = is_bounded
-      & (strongest * clearance * clearance * clearance < gm)
-      & ((farthest + bulge + 2.0 * e) * 1.0001 < reach)
+      & (greater(@pull(lesser(last, track.before[k])), track.strongest[k]) * clearance * clearance
+          * clearance
+        < gm)
+      & ((farthest + 2.0 * e) * 1.0001 < reach)
     is_lost = track.strongest_in_tube[k] > @bound.crash_pull
     ends.fate[k] = if is_lost { surely_lost } else if is_clear { surely_clear } else { unsure }
   }
@@ -352,4 +384,8 @@ inline fn square(x: F32, y: F32) -> F32 { x.mul_add(x, y * y) }
 
 inline fn greater(a: F32, b: F32) -> F32 {
   if a > b { a } else { b }
+}
+
+inline fn lesser(a: F32, b: F32) -> F32 {
+  if a < b { a } else { b }
 }

@@ -60,12 +60,19 @@ test "the real flight ends within the bound, and has the fate that was forecast"
 
   reach = 6300.0 * 30.0.pow(rng.float())
   speed = 20.0 * rng.float().powi(2)
-  flight = Flight.new(moon, reach, F64(steps) * (5.0 + 270.0 * rng.float()), steps)
+  flight = Flight.new(moon, reach, F64(steps) * (5.0 + 190.0 * rng.float()), steps)
   _ = checked(
     forecaster_for(flight),
     starts_by(_ => {
       var start = [reach, reach, speed, speed]
       for edit value in start { value *= 2.0 * rng.float() - 1.0 }
+
+      // Paths near the surface have the most ways to go wrong.
+      if rng.below(3) == 0 {
+        scale = moon.radius * (0.98 + 0.1 * rng.float()) / start[0].hypot(start[1])
+        (start[0], start[1]) = (start[0] * scale, start[1] * scale)
+      }
+
       start
     }),
   )
@@ -96,18 +103,25 @@ test "a path that grazes the moon or the edge is never called clear if it's lost
 
   // These rise to about the edge, and fall back.
   slow = forecaster_for(
-    Flight.new(Moon { ..deimos, turn_rate: 0.0 }, 12_000.0, 3000.0, each(12, 14, 17))
+    Flight.new(Moon { ..deimos, turn_rate: 0.0 }, 12_000.0, 3000.0, each(16, 19, 23))
   )
   tosses = checked(slow, starts_by(k => [10_500.0 + 10.0 * F64(k), 0.0, 1.0, 0.0]))
   expect tosses.fate[0] == surely_clear
 }
 
+test "a path that starts or ends just above the moon isn't called lost" {
+  forecaster =
+    forecaster_for(Flight.new(Moon { ..deimos, gm: 1.0, turn_rate: 0.0 }, 40_000.0, 1000.0, 8))
+  _ = checked(forecaster, starts_by(k => [6150.0 + 5.0 * F64(k), 0.0, 8.0, 0.0]))
+  _ = checked(forecaster, starts_by(k => [14_150.0 + 5.0 * F64(k), 0.0, -8.0, 0.0]))
+}
+
 // The guess repeats itself when r doubles, so from 1 to 2 covers every distance.
 test "the pull is as near as `pull_error` says" {
-  forecaster = forecaster_for(Flight.new(deimos, 40_000.0, each(1.0, 700.0, 2200.0), 8))
+  forecaster = forecaster_for(Flight.new(deimos, 40_000.0, each(1.0, 700.0, 1500.0), 8))
   for bits in F32(1).bits()..=F32(4).bits() by 128 {
     r_squared = F32.from_bits(u32(bits + (bits >> 7) % 128))
-    exact = 2.0 * forecaster.flight.half_gm / (F64(r_squared) * F64(r_squared).sqrt())
+    exact = forecaster.gm / (F64(r_squared) * F64(r_squared).sqrt())
     expect (F64(forecaster.pull(r_squared)) / exact - 1.0).abs() <= pull_error
   }
 }

@@ -189,7 +189,7 @@ fn Halves.foresee(self, forecaster: Forecaster, probes: [Probe]) -> Ends {
 
     // Near the moon, errors grow too fast for a forecast to help. The next probes are from
     // neighboring boxes, so they'd most likely fare no better.
-    if doubt(found) > width {
+    if 2 * doubt(found) > 3 * width {
       skipped_to = min(ends.verdicts.size + 3 * width, probes.size)
       ends.verdicts.grow_to(skipped_to, anywhere)
       ends.boxes.grow_to(skipped_to, keys.no_box)

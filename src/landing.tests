@@ -68,7 +68,7 @@ fn compare(seed: u64, depth: Depth, steps: Int, count: Size) {
 }
 
 // How many steps it takes to cross the moon's radius at escape speed.
-fn steps_per_radius(edit rng: random.Rng) -> F64 { [8.0, 8.0, 5.0, 30.0, 0.7][rng.below(5)] }
+fn steps_per_radius(edit rng: random.Rng) -> F64 { [8.0, 8.0, 6.0, 30.0, 0.7][rng.below(5)] }
 
 fn plain_number(parents: [BoxKey], key: BoxKey) -> u32 {
   position = parents.find(key / 2) else return nowhere
