@@ -2,6 +2,8 @@ import math { tau }
 import random
 import ./gravity { Moon }
 import ./key_list { KeyList }
+import ./keys { BoxKey }
+import ./links { nowhere }
 
 const moons = [
   Moon { gm: 96_200.0, radius: 6200.0, turn_rate: tau / 109_080.0 },

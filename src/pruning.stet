@@ -12,7 +12,7 @@ import parallel
 import ./links { Layout, Link, Links, Marks, nowhere, row_length }
 
 // Flights are cheaper in bulk, so a part gathers about this many boxes before it tries them.
-const pool_size = 3072
+const pool_size = 6144
 
 // When there would be fewer probes than this, each box tries several samples at once.
 const fewest_probes = 192
@@ -50,7 +50,7 @@ pub fn prune(edit state: Links, samples: u32, land: pure fn([Probe], [Marks]) ->
 
 // More parts share the work more evenly, but each of them ends with flights that are partly empty.
 fn rows_per_part(row_count: Size, most_probes: Size) -> Size {
-  row_count.ceil_div((most_probes / (32 * pool_size)).clamp(8, 256))
+  row_count.ceil_div((most_probes / (16 * pool_size)).clamp(4, 32))
 }
 
 // How many of a part's boxes needed a new link, and how many found none.

@@ -69,7 +69,7 @@ test "it agrees with the plain version" (count: u8, samples: Samples, seed: u64)
 
 test "it agrees with the plain version when threads share the parts" {
   // The last is too many for each part's boxes to fit in its pool at once.
-  count = each(4095, 4096, 4097, 8 * pool_size + 70)
+  count = each(4095, 4096, 4097, 4 * pool_size + 70)
   graph = random_graph(count, 3, 7)
   links = prune_graph(graph, 3)
   expect links == plain_prune(graph, 3)
