@@ -70,6 +70,16 @@ pub fn Ends.skip_to(edit self, count: Size) {
   @boxes.grow_to(count, keys.no_box)
 }
 
+// Returns the ends of the opposite flights. That's only right for forecasts, whose candidates have
+// room to spare. A point that's just on an edge is in the box above it, and so is its opposite.
+pub simd fn Ends.mirrored(self, depth: keys.Depth) -> Ends {
+  Ends {
+    ..self,
+    boxes: @boxes.map(box => keys.mirror(box, depth)),
+    others: @others.map(box => keys.mirror(box, depth)),
+  }
+}
+
 // A flight that only might end in a kept box is undecided. If none of its boxes is kept, it doesn't
 // matter which it ends in.
 pub simd fn Ends.settle(self, parents: BoxTable, kept: [Marks], edit targets: [u32]) {

@@ -39,6 +39,8 @@ pub inline fn Batch.set(edit self, lane: Int, point: State) {
   (@x[lane], @y[lane], @vx[lane], @vy[lane]) = (point[0], point[1], point[2], point[3])
 }
 
+pub inline fn Batch.negate(edit self) { @scale(-1.0, -1.0) }
+
 inline fn Batch.scale(edit self, length: F64, speed: F64) {
   for k in 0..lanes {
     (@x[k], @y[k]) = (@x[k] * length, @y[k] * length)

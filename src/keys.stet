@@ -35,6 +35,11 @@ pub inline fn half(key: BoxKey, side: Int) -> BoxKey {
   2 * key + u64(side)
 }
 
+// Returns the box that has the opposite of each of this one's positions and velocities.
+pub inline fn mirror(key: BoxKey, depth: Depth) -> BoxKey {
+  if key == no_box { no_box } else { key ^ ((u64(1) << depth) - 1) }
+}
+
 // Returns the box that holds the cell.
 pub inline fn containing(cell: Cell, depth: Depth) -> BoxKey {
   of_fields(

@@ -7,7 +7,7 @@ import cpu/simd512
 import ./box_table { BoxTable }
 import ./ends { Ends, undecided }
 import ./forecast { Forecaster, Forecasts, width }
-import ./gravity { Batch, Flight, lanes }
+import ./gravity { Batch, Fates, Flight, lanes }
 import ./keys { Depth }
 import ./links { Marks }
 import ./pruning { Probe }
@@ -18,7 +18,12 @@ const pairs_per_job = 4
 
 pub data Model { region: Region, flight: Flight }
 
-pub type Halves { model: Model, forecaster: Forecaster?, parents: read BoxTable, depth: Depth }
+pub type Halves {
+  model: Model,
+  forecaster: Forecaster?,
+  pub readonly parents: read BoxTable,
+  pub readonly depth: Depth,
+}
 
 pub fn Halves.new(model: Model, parents: BoxTable) -> Halves {
   require 2 * parents.keys.size <= undecided
@@ -32,45 +37,86 @@ pub fn Halves.new(model: Model, parents: BoxTable) -> Halves {
 }
 
 // Returns the number of the half where each probe lands, or `nowhere` if that isn't marked in
-// `kept`. A round's parts take unequal times, so idle cores join in here.
+// `kept`.
 pub fn Halves.land(self, probes: [Probe], kept: [Marks]) -> List<u32> {
-  var targets = List.filled(probes.size, undecided)
+  @land_sides(probes, 1, kept)
+}
+
+// Returns two numbers for each probe: the same, and then the one for the opposite start, which has
+// minus its position and velocity. Every operation of a flight treats the two alike, so they end
+// exactly opposite each other, and only one has to be flown.
+pub fn Halves.land_both(self, probes: [Probe], kept: [Marks]) -> List<u32> {
+  @land_sides(probes, 2, kept)
+}
+
+type Sides = Int where 1 <= it <= 2
+
+// A round's parts take unequal times, so idle cores join in here.
+fn Halves.land_sides(self, probes: [Probe], sides: Sides, kept: [Marks]) -> List<u32> {
+  var targets = List.filled(sides * probes.size, undecided)
   if probes.size > 2 * lanes and @forecaster is some(forecaster) {
-    targets.parallel_chunks(forecasts_per_job * width, (first, edit part) => {
-      @foresee(forecaster, probes[first..first + part.size]).settle(@parents, kept, edit part)
+    @land_by(probes, sides, kept, forecasts_per_job * width, edit targets, few => {
+      ends = @foresee(forecaster, few)
+      opposite = if sides == 2 { ends.mirrored(@depth) } else { Ends.with_room(0) }
+      [ends, opposite]
     })
   }
 
-  decide(
+  @decide(
     probes,
-    edit targets,
+    sides,
+    kept,
     pairs_per_job * 2 * lanes,
-    (few, edit found) => @fly_pairs(few).settle(@parents, kept, edit found),
-  )
-  decide(
-    probes,
     edit targets,
-    lanes,
-    (few, edit found) => @fly_carefully(few).settle(@parents, kept, edit found),
+    few => @fly_pairs(few, sides),
   )
+  @decide(probes, sides, kept, lanes, edit targets, few => @fly_carefully(few, sides))
   targets
 }
 
-// Passes the undecided probes to `fly`, `size` at a time.
-inline fn decide(
+// Passes the probes to `fly`, `size` at a time.
+inline fn Halves.land_by(
+  self,
   probes: [Probe],
-  edit targets: [u32],
+  sides: Sides,
+  kept: [Marks],
   size: Size,
-  fly: pure fn([Probe], edit [u32]),
+  edit targets: [u32],
+  fly: pure fn([Probe]) -> [Ends; 2],
 ) {
-  places = places_of(undecided, targets)
-  chosen = places.map(place => probes[place])
-  var found = List.filled(places.size, undecided)
-  found.parallel_chunks(
-    size,
-    (first, edit part) => fly(chosen[first..first + part.size], edit part),
-  )
-  for i, place in places { targets[place] = found[i] }
+  targets.parallel_chunks(sides * size, (first, edit part) => {
+    ends = fly(probes[first / sides..(first + part.size) / sides])
+    if sides == 1 { return ends[0].settle(@parents, kept, edit part) }
+
+    var found = List.filled(part.size / 2, undecided)
+    for side in 0..2 {
+      ends[side].settle(@parents, kept, edit found)
+      for i, target in found { part[2 * i + side] = target }
+    }
+  })
+}
+
+// The same, for just the probes that are undecided on either side.
+inline fn Halves.decide(
+  self,
+  probes: [Probe],
+  sides: Sides,
+  kept: [Marks],
+  size: Size,
+  edit targets: [u32],
+  fly: pure fn([Probe]) -> [Ends; 2],
+) {
+  var places = places_of(undecided, targets)
+  if sides == 2 {
+    for edit place in places { place /= 2 }
+    places.dedup()
+  }
+
+  var found = List.filled(sides * places.size, undecided)
+  @land_by(places.map(place => probes[place]), sides, kept, size, edit found, fly)
+  for side in 0..sides {
+    for i, place in places { targets[sides * place + side] = found[sides * i + side] }
+  }
 }
 
 simd fn places_of(wanted: u32, values: [u32]) -> List<u32> {
@@ -124,50 +170,55 @@ simd fn doubt(found: Candidates) -> u32 {
   total
 }
 
-fn Halves.fly_pairs(self, probes: [Probe]) -> Ends {
-  var ends = Ends.with_room(probes.size), first = Batch {}, second = Batch {}
+fn Halves.fly_pairs(self, probes: [Probe], sides: Sides) -> [Ends; 2] {
+  var ends = [Ends.with_room(probes.size), Ends.with_room((sides - 1) * probes.size)]
+  var first = Batch {}, second = Batch {}
   for few in probes.chunks(2 * lanes) {
     split = min(few.size, lanes)
     @start(few[..split], edit first)
     @start(few[split..], edit second)
-    fates = @model.flight.advance_pair(edit first, edit second)
-    @add_landings(edit ends, first, split, u32.wrap(fates.lost), u32.wrap(fates.doubtful))
+    Fates { lost, doubtful } = @model.flight.advance_pair(edit first, edit second)
+    @add_landings(edit ends[..sides], edit first, split, u32.wrap(lost), u32.wrap(doubtful))
     @add_landings(
-      edit ends,
-      second,
+      edit ends[..sides],
+      edit second,
       few.size - split,
-      u32(fates.lost >> lanes),
-      u32(fates.doubtful >> lanes),
+      u32(lost >> lanes),
+      u32(doubtful >> lanes),
     )
   }
 
   ends
 }
 
-fn Halves.fly_carefully(self, probes: [Probe]) -> Ends {
-  var ends = Ends.with_room(lanes), batch = Batch {}
+fn Halves.fly_carefully(self, probes: [Probe], sides: Sides) -> [Ends; 2] {
+  var ends = [Ends.with_room(lanes), Ends.with_room(lanes)], batch = Batch {}
   @start(probes, edit batch)
   lost = @model.flight.advance(edit batch)
-  @add_landings(edit ends, batch, probes.size, lost, 0)
+  @add_landings(edit ends[..sides], edit batch, probes.size, lost, 0)
   ends
 }
 
-// Adds the first `count` lanes of a batch that has been flown.
+// Adds the first `count` lanes of a batch that has been flown, and their opposites if there are two
+// sides.
 simd fn Halves.add_landings(
   self,
-  edit ends: Ends,
-  batch: Batch,
+  edit sides: [Ends],
+  edit batch: Batch,
   count: Size,
   lost: u32,
   doubtful: u32,
 ) {
-  var boxes = @model.region.locate_each(batch, @depth), verdicts = [certain; lanes]
-  for k in 0..lanes {
-    boxes[k] = if (lost >> k) & 1 == 1 { keys.no_box } else { boxes[k] }
-    verdicts[k] = if (doubtful >> k) & 1 == 1 { possible } else { certain }
-  }
+  for side, edit ends in sides {
+    if side == 1 { batch.negate() }
+    var boxes = @model.region.locate_each(batch, @depth), verdicts = [certain; lanes]
+    for k in 0..lanes {
+      boxes[k] = if (lost >> k) & 1 == 1 { keys.no_box } else { boxes[k] }
+      verdicts[k] = if (doubtful >> k) & 1 == 1 { possible } else { certain }
+    }
 
-  ends.add(boxes[..count], verdicts[..count])
+    ends.add(boxes[..count], verdicts[..count])
+  }
 }
 
 // Spare lanes start at the moon's center, and so are lost at once.

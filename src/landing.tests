@@ -66,7 +66,9 @@ fn compare(seed: u64, depth: Depth, steps: Int, count: Size) {
     if number != nowhere and links.is_marked(kept, number) { number } else { nowhere }
   })
 
-  expect Halves.new(model, parents).land(probes, kept) == expected
+  halves = Halves.new(model, parents)
+  expect halves.land(probes, kept) == expected
+  expect halves.land_both(probes, kept).chunks(2).map(both => both[0]) == expected
 }
 
 // How many steps it takes to cross the moon's radius at escape speed.

@@ -5,6 +5,7 @@ import ./keys { BoxKey, Depth }
 import ./landing { Halves, Model }
 import ./links { Links, nowhere }
 import ./pruning
+import ./twins
 
 // A box that was kept, with the first of its samples that lands in another.
 pub data Survivor { key: BoxKey, sample: Int, next: BoxKey }
@@ -24,6 +25,7 @@ pub fn Level.new(model: Model, take parents: KeyList, samples: u32) -> Level {
 pub fn link_halves(model: Model, parents: BoxTable, samples: u32) -> Links {
   halves = Halves.new(model, parents)
   var found = Links.new(2 * parents.keys.size, samples)
+  twins.link_twins(halves, edit found, samples)
   pruning.prune(edit found, samples, (probes, kept) => halves.land(probes, kept))
   found
 }
