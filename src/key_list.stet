@@ -1,40 +1,44 @@
-// One depth's keys, in order. Each takes only as many bytes as its depth needs.
+// One depth's keys, in order. Neighbors in the list are close in value, so each key is packed as
+// its distance from the first in its block. That's usually a byte or two.
 import parallel
+import cpu/simd
+import cpu/simd512
+import ./gravity { lanes }
 import ./keys { BoxKey, Depth }
 import ./links { Marks, row_length }
 
-const rows_per_job = 1 << 11
+const block_size = 64
+const blocks_per_job = 512
 
-// A key is read as eight bytes, so the list ends with some spare ones.
-const padding = 8
+// A block's distances take 2^scale bits each, which is from 8 to 64, and so fill 2^scale words. Its
+// place is the number of its first word, times 8, plus its scale.
+pub type KeyList {
+  pub readonly depth: Depth,
+  pub readonly size: Size,
+  firsts: List<BoxKey>,
+  places: List<u64>,
+  words: List<u64>,
+} where firsts.size == places.size and firsts.size * block_size >= size
 
-// The bit that marks a key's depth is the same in all of them, so it isn't stored.
-pub type KeyList { pub readonly depth: Depth, pub readonly size: Size, bytes: List<u8> }
-  where bytes.size == size * bytes_per_key(depth) + padding
+inline fn start_of(place: u64) -> u64 { place >> 3 }
+inline fn scale_of(place: u64) -> Int { Int(place & 7) }
 
-inline fn bytes_per_key(depth: Depth) -> Int { (depth + 7) / 8 }
+// Returns where a key's distance begins, in bits from the start of `words`.
+inline fn bit_number(place: u64, position: u64) -> u64 {
+  (start_of(place) <<% 6) +% ((position % block_size) <<% scale_of(place))
+}
+
+inline fn distance_in(word: u64, place: u64, bit: u64) -> u64 {
+  (word >> Int(bit % 64)) & (u64.max_value() >> Int((0 -% (u64(1) << scale_of(place))) % 64))
+}
 
 pub fn KeyList.of(depth: Depth, boxes: [BoxKey]) -> KeyList {
-  require boxes.all(key => key >> depth == 1)
+  require boxes.is_sorted(), boxes.all(key => key >> depth == 1)
 
-  var bytes = List<u8>()
-  for key in boxes { bytes.extend(key.le_bytes()[..bytes_per_key(depth)]) }
-  bytes.grow_by(padding, 0)
-  KeyList { depth, size: boxes.size, bytes }
-}
-
-pub inline fn KeyList.get(self, position: Int) -> BoxKey {
-  require 0 <= position < @size
-
-  marker = u64(1) << @depth
-  (@bytes.load_le64(position * bytes_per_key(@depth)) & (marker - 1)) | marker
-}
-
-// The box at position p has the halves numbered 2p and 2p + 1.
-pub inline fn KeyList.half(self, number: Int) -> BoxKey {
-  require 0 <= number < 2 * @size
-
-  keys.half(@get(number / 2), number % 2)
+  firsts = boxes.chunks(block_size).map(block => block[0])
+  pack(depth, boxes.size, firsts, boxes.last() else keys.no_box, (number, edit block) => {
+    block.copy_from(boxes.chunk_up_to(number, block_size))
+  })
 }
 
 // Returns the halves whose numbers are marked.
@@ -45,29 +49,115 @@ pub fn KeyList.halves(self, kept: [Marks]) -> KeyList {
     any p in 0..@size { keys.parent(result.get(i)) == @get(p) }
   }
 
-  (depth, width) = (@depth + 1, bytes_per_key(@depth + 1))
-  var bounds: List<Int> = [0], size = 0
-  for rows in kept.chunks(rows_per_job) {
-    size += rows.sum(marks => marks.count_ones())
-    bounds.push(size * width)
+  var starts = List<u32>(), size = 0
+  for row, marks in kept {
+    before_next = starts.size * block_size - size
+    size += marks.count_ones()
+    if size > starts.size * block_size {
+      var remaining = marks
+      for _ in 0..before_next { remaining &= remaining - 1 }
+      starts.push(u32(row * row_length + remaining.trailing_zeros()))
+    }
   }
 
-  var bytes = List.filled(size * width + padding, u8(0))
-  parallel.parts(edit bytes, bounds, (job, edit part) => {
-    var at = 0
-    links.each_marked(kept.chunk_up_to(job, rows_per_job), number => {
-      key = @half(job * rows_per_job * row_length + number)
-      if at + 8 <= part.size {
-        part.store_le64(at, key)
-      } else {
-        part[at..at + width].copy_from(key.le_bytes()[..width])
+  last = if size == 0 { keys.no_box } else { @half(2 * @size - 1) }
+  pack(@depth + 1, size, starts.map(start => @half(start)), last, (number, edit block) => {
+    var row = Int(starts[number] / row_length)
+    var remaining = kept[row] & (u32.max_value() <<% Int(starts[number] % row_length))
+    for edit key in block {
+      while remaining == 0 {
+        row += 1
+        remaining = kept[row]
       }
 
-      at += width
-    })
+      key = @half(row * row_length + remaining.trailing_zeros())
+      remaining &= remaining - 1
+    }
+  })
+}
+
+// `fill` gives the keys of a block. No key is above `last`.
+inline fn pack(
+  depth: Depth,
+  size: Size,
+  take firsts: List<BoxKey>,
+  last: BoxKey,
+  fill: pure fn(Int, edit [BoxKey]),
+) -> KeyList {
+  var places = List<u64>(), bounds = List<Int>(), word_count = 0
+  places.reserve_exact(firsts.size)
+  for number, first in firsts {
+    if number % blocks_per_job == 0 { bounds.push(word_count) }
+    widest = (firsts.get(number + 1) else last) - first
+    scale = (max(widest.bit_width(), 8) - 1).bit_width()
+    places.push(u64(8 * word_count + scale))
+    word_count += 1 << scale
+  }
+
+  bounds.push(word_count)
+  var words = List.filled(word_count, u64(0))
+  parallel.parts(edit words, bounds, (job, edit part) => {
+    var block = [keys.no_box; block_size]
+    for number in job * blocks_per_job..min((job + 1) * blocks_per_job, firsts.size) {
+      count = min(size - number * block_size, block_size)
+      fill(number, edit block[..count])
+      for k, key in block[..count] {
+        bit = Int(bit_number(places[number], u64(k)))
+        part[bit / 64 - bounds[job]] |= (key - firsts[number]) << (bit % 64)
+      }
+    }
   })
 
-  KeyList { depth, size, bytes }
+  KeyList { depth, size, firsts, places, words }
+}
+
+pub inline fn KeyList.get(self, position: Int) -> BoxKey {
+  require 0 <= position < @size
+
+  place = @places[position / block_size]
+  bit = bit_number(place, u64(position))
+  @firsts[position / block_size] + distance_in(@words[bit / 64], place, bit)
+}
+
+// The box at position p has the halves numbered 2p and 2p + 1.
+pub inline fn KeyList.half(self, number: Int) -> BoxKey {
+  require 0 <= number < 2 * @size
+
+  keys.half(@get(number / 2), number % 2)
+}
+
+// The same, for a number in each lane.
+pub simd fn KeyList.half_each(self, numbers: [u32; lanes]) -> [BoxKey; lanes] {
+  require @firsts.size > 0, @words.size > 0
+
+  simd512.enable()
+  simd.enable_gathers()
+
+  var highest: u32 = 0
+  for k in 0..lanes { highest = max(highest, numbers[k]) }
+  if highest >= 2 * @size { panic("there's no such half") }
+
+  // So no index is past the end. Each `min` only shows that, so that the loads can be gathered.
+  (last_block, last_word) = (u32(@firsts.size - 1), u32(@words.size - 1))
+  var found = [u64(0); lanes]
+  var places = [u64(0); lanes]
+  var bits = [u64(0); lanes]
+  var words = [u64(0); lanes]
+  for k in 0..lanes {
+    found[k] = @firsts[min(numbers[k] / (2 * block_size), last_block)]
+  }
+
+  for k in 0..lanes {
+    places[k] = @places[min(numbers[k] / (2 * block_size), last_block)]
+  }
+
+  for k in 0..lanes { bits[k] = bit_number(places[k], u64(numbers[k] / 2)) }
+  for k in 0..lanes { words[k] = @words[min(u32.wrap(bits[k] / 64), last_word)] }
+  for k in 0..lanes {
+    found[k] = ((found[k] +% distance_in(words[k], places[k], bits[k])) <<% 1) | u64(numbers[k] % 2)
+  }
+
+  found
 }
 
 pub fn KeyList.list(self) -> List<BoxKey> { List.filled_by(@size, position => @get(position)) }

@@ -4,7 +4,15 @@ type Shallower = Int where 0 <= it < keys.max_depth
 
 fn expect_halves(depth: Depth, count: Size, seed: u64) {
   var rng = random.new(seed)
-  boxes = List.filled_by(count, _ => u64((1 << depth) + rng.below(1 << depth)))
+
+  // The gaps are of one size for a while, so that blocks get every scale.
+  var boxes = List<BoxKey>(), next = 1 << depth, gap = 1
+  while boxes.size < count and next < 2 << depth {
+    boxes.push(u64(next))
+    if rng.below(100) == 0 { gap = 1 << rng.below(max(depth - count.bit_width(), 1)) }
+    next += 1 + rng.below(gap)
+  }
+
   list = KeyList.of(depth, boxes)
   expect list.list() == boxes
 
@@ -17,6 +25,14 @@ fn expect_halves(depth: Depth, count: Size, seed: u64) {
   }
 
   halves = list.halves(kept)
+  if not boxes.is_empty() {
+    var numbers = [u32(0); lanes]
+    for edit number in numbers { number = u32(rng.below(2 * boxes.size)) }
+    for k, key in list.half_each(numbers) {
+      expect key == 2 * boxes[numbers[k] / 2] + numbers[k] % 2
+    }
+  }
+
   expect halves.depth == depth + 1 and halves.list() == expected
 }
 
@@ -25,5 +41,10 @@ test "keys and their halves come back, at any depth" (depth: Shallower, count: u
 }
 
 test "so they do when jobs share the work" {
-  expect_halves(each(7, 32, 59), 16 * rows_per_job + 50, 1)
+  expect_halves(each(17, 32, 59), blocks_per_job * block_size + 50, 1)
+}
+
+test "a distance that just fills its bits, or just doesn't, comes back" {
+  boxes = [1 << 60, (u64(1) << 60) + (u64(1) << each(8, 16, 32, 59)) - each(u64(0), 1)]
+  expect KeyList.of(60, boxes).list() == boxes
 }

@@ -222,14 +222,18 @@ simd fn Halves.add_landings(
 }
 
 // Spare lanes start at the moon's center, and so are lost at once.
-fn Halves.start(self, probes: [Probe], edit batch: Batch) {
+simd fn Halves.start(self, probes: [Probe], edit batch: Batch) {
   require probes.size <= lanes
 
-  var boxes = [keys.no_box; lanes], numbers = [u32(0); lanes]
-  for k, probe in probes {
-    (boxes[k], numbers[k]) = (@parents.keys.half(probe.box), probe.sample)
+  simd512.enable()
+
+  var boxes = [u32(0); lanes], samples = [u32(0); lanes]
+  if probes.size == lanes {
+    for k in 0..lanes { (boxes[k], samples[k]) = (probes[k].box, probes[k].sample) }
+  } else {
+    for k, probe in probes { (boxes[k], samples[k]) = (probe.box, probe.sample) }
   }
 
-  @model.region.sample_each(boxes, @depth, numbers, edit batch)
+  @model.region.sample_each(@parents.keys.half_each(boxes), @depth, samples, edit batch)
   for k in probes.size..lanes { batch.set(k, [0.0; 4]) }
 }

@@ -140,14 +140,3 @@ pub inline fn is_marked(marks: [Marks], box: u32) -> Bool {
 pub inline fn unmark(edit marks: [Marks], box: u32) {
   marks[box / row_length] &= ~(u32(1) << Int(box % row_length))
 }
-
-// Calls `visit` with the number of each marked box, in order.
-pub inline fn each_marked(marks: [Marks], visit: fn(Int)) {
-  for row, word in marks {
-    var remaining = word
-    while remaining != 0 {
-      visit(row * row_length + remaining.trailing_zeros())
-      remaining &= remaining - 1
-    }
-  }
-}
