@@ -18,7 +18,7 @@ import ./keys { BoxKey }
 
 const family_bits = 5
 const clan_bits = 2 * family_bits
-const keys_per_job = 1 << 15
+const keys_per_job = 1 << 13
 
 // The position of a key that isn't here.
 pub const missing = u32.max_value()
@@ -65,26 +65,30 @@ pub fn BoxTable.new(keys: KeyList, slots_per_clan: Size = 8) -> BoxTable {
 }
 
 // Returns how many families and clans begin among a job's keys.
-fn count_groups(keys: KeyList, job: Size) -> (Size, Size) {
-  var families = Int(job == 0), clans = Int(job == 0)
-  for at in max(job * keys_per_job, 1)..min((job + 1) * keys_per_job, keys.size) {
-    if keys.get(at) <= keys.get(at - 1) { panic("the keys are out of order") }
-    families += Int((keys.get(at) ^ keys.get(at - 1)) >> family_bits != 0)
-    clans += Int((keys.get(at) ^ keys.get(at - 1)) >> clan_bits != 0)
+simd fn count_groups(list: KeyList, job: Size) -> (Size, Size) {
+  keys = list.between(max(job * keys_per_job - 1, 0), min((job + 1) * keys_per_job, list.size))
+  var families = Int(job == 0), clans = Int(job == 0), repeats = 0
+  for at in 1..keys.size {
+    repeats += Int(keys[at] <= keys[at - 1])
+    families += Int((keys[at] ^ keys[at - 1]) >> family_bits != 0)
+    clans += Int((keys[at] ^ keys[at - 1]) >> clan_bits != 0)
   }
 
+  if repeats > 0 { panic("a key is repeated, or out of order") }
   (families, clans)
 }
 
 // Fills in the families that begin among a job's keys. The last may run on into the next job's.
-fn fill_families(keys: KeyList, job: Size, edit families: [Group]) {
-  var at = job * keys_per_job
-  while 0 < at < keys.size and (keys.get(at) ^ keys.get(at - 1)) >> family_bits == 0 { at += 1 }
+fn fill_families(list: KeyList, job: Size, edit families: [Group]) {
+  start = max(job * keys_per_job - 1, 0)
+  keys = list.between(start, min((job + 1) * keys_per_job + (1 << family_bits), list.size))
+  var at = Int(job > 0)
+  while 0 < at < keys.size and (keys[at] ^ keys[at - 1]) >> family_bits == 0 { at += 1 }
   for edit family in families {
     var members: u64 = 0
-    (first, name) = (at, keys.get(at) >> family_bits)
-    while at < keys.size and keys.get(at) >> family_bits == name {
-      members |= bit_of(keys.get(at))
+    (first, name) = (start + at, keys[at] >> family_bits)
+    while at < keys.size and keys[at] >> family_bits == name {
+      members |= bit_of(keys[at])
       at += 1
     }
 

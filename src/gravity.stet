@@ -17,6 +17,9 @@ pub const lanes = 32
 // How often a batch checks whether all of its lanes are lost.
 const steps_per_look = 8
 
+// A pair does so less often, since it has to work that out first.
+const steps_per_pair_look = 32
+
 // Lengths are in meters, and times in seconds. A moon with no planet has a turn rate of 0.
 pub data Moon { gm: F64, radius: F64, turn_rate: F64 }
 
@@ -120,6 +123,11 @@ pub simd fn Flight.advance_pair(self, edit first: Batch, edit second: Batch) -> 
 
   for step in 1..@steps {
     if step % steps_per_look == 0 {
+      a_track.note_speed(a)
+      b_track.note_speed(b)
+    }
+
+    if step % steps_per_pair_look == 0 {
       @look(a, edit a_track)
       @look(b, edit b_track)
       if a_track.lost & b_track.lost == u32.max_value() {
@@ -174,7 +182,7 @@ inline fn Flight.launch(self, edit rows: Batch, edit track: Track) {
 
   for k in 0..lanes { glide(edit rows, edit track, k, 0.5) }
 
-  @look(rows, edit track)
+  track.note_speed(rows)
 }
 
 inline fn Flight.move(self, edit rows: Batch, edit track: Track, k: Int, time: F64) {
@@ -187,13 +195,15 @@ inline fn glide(edit rows: Batch, edit track: Track, k: Int, time: F64) {
   track.latest[k] = distance_squared(rows.x[k], rows.y[k])
 }
 
-// Notes each lane's speed, and the lanes that are plainly lost.
-inline fn Flight.look(self, rows: Batch, edit track: Track) {
+inline fn Track.note_speed(edit self, rows: Batch) {
   for k in 0..lanes {
     speed = rows.vx[k].mul_add(rows.vx[k], rows.vy[k] * rows.vy[k])
-    track.fastest[k] = if speed > track.fastest[k] { speed } else { track.fastest[k] }
+    @fastest[k] = if speed > @fastest[k] { speed } else { @fastest[k] }
   }
+}
 
+// Notes the lanes that are plainly lost.
+inline fn Flight.look(self, rows: Batch, edit track: Track) {
   track.lost |= masks.bitmask_x32(k => track.nearest[k] < 1.0)
   track.lost |= masks.bitmask_x32(k => (rows.x[k].abs() > @reach) | (rows.y[k].abs() > @reach))
 }
@@ -206,14 +216,15 @@ inline fn Flight.finish(self, edit rows: Batch, edit track: Track) -> u32 {
     track.note_distance(k)
   }
 
+  track.note_speed(rows)
   @look(rows, edit track)
   rows.scale(@length_unit, @speed_unit)
 
   // This is more than all that single precision can round away.
   slack = 1.00001
-  gain_between_looks = F64(steps_per_look) * 2.0 * (@half_gm + @half_tide * @reach)
+  most_gained = F64(steps_per_look) * 2.0 * (@half_gm + @half_tide * @reach)
   clear = masks.bitmask_x32(k => {
-    longest = track.fastest[k].sqrt() + gain_between_looks
+    longest = track.fastest[k].sqrt() + most_gained
     (F64(track.nearest[k]) > slack * (1.0 + 0.25 * longest * longest))
       & (F64(track.farthest[k]) * slack < @reach * @reach)
   })

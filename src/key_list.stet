@@ -160,4 +160,38 @@ pub simd fn KeyList.half_each(self, numbers: [u32; lanes]) -> [BoxKey; lanes] {
   found
 }
 
-pub fn KeyList.list(self) -> List<BoxKey> { List.filled_by(@size, position => @get(position)) }
+// Returns the keys from `start` up to `end`. That's much quicker than getting each.
+pub fn KeyList.between(self, start: Size, end: Size) -> List<BoxKey> {
+  require start <= end <= @size
+
+  (first_block, end_block) = (start / block_size, end.ceil_div(block_size))
+  var found = List.filled((end_block - first_block) * block_size, keys.no_box)
+  for number in first_block..end_block {
+    edit block = found.chunk(number - first_block, block_size)
+    (first, place) = (@firsts[number], @places[number])
+    words = @words[Int(start_of(place))..]
+    match scale_of(place) {
+      3 => unpack(words, 8, first, edit block)
+      4 => unpack(words, 16, first, edit block)
+      5 => unpack(words, 32, first, edit block)
+      else => unpack(words, 64, first, edit block)
+    }
+  }
+
+  found.truncate(end - first_block * block_size)
+  found.remove_range(0, start % block_size)
+  found
+}
+
+inline fn unpack(words: [u64], bits: Int, first: BoxKey, edit block: [BoxKey]) {
+  require block.size == block_size
+
+  for at, word in words[..bits] {
+    for k in 0..64 / bits {
+      block[at * (64 / bits) + k] =
+        first + ((word >> (k * bits)) & (u64.max_value() >> (64 - bits)))
+    }
+  }
+}
+
+pub fn KeyList.list(self) -> List<BoxKey> { @between(0, @size) }

@@ -14,7 +14,10 @@ fn expect_halves(depth: Depth, count: Size, seed: u64) {
   }
 
   list = KeyList.of(depth, boxes)
-  expect list.list() == boxes
+  expect List.filled_by(list.size, position => list.get(position)) == boxes
+  end = rng.below(boxes.size + 1)
+  start = rng.below(end + 1)
+  expect list.between(start, end) == boxes[start..end]
 
   var kept = List.filled(2 * count / row_length + 1, u32(0)), expected = List<BoxKey>()
   for number, key in boxes.flat_map(box => [2 * box, 2 * box + 1]) {

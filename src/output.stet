@@ -84,8 +84,7 @@ simd fn format_boxes(
   edit text: [u8],
 ) -> Size {
   var at: Size = 0
-  for position in first..min(first + boxes_per_piece, survivors.size) {
-    key = survivors.get(position)
+  for key in survivors.between(first, min(first + boxes_per_piece, survivors.size)) {
     at = put_key(edit text, at, survivors.depth, key)
     if edges is some(fields) { at = fields.put(edit text, at, key, 0) }
     text[at] = '\n'

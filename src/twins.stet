@@ -20,7 +20,11 @@ const jobs_at_once = 16
 pub fn link_twins(halves: Halves, edit state: Links, samples: u32) {
   (layout, row_count) = (state.layout, state.kept.size)
   for start in 0..row_count by jobs_at_once * rows_per_job {
-    if not is_first_twin(halves, start * row_length) { return }
+    box = start * row_length
+    if box == layout.count or not is_first_twin(halves.parents.keys.half(box), halves.depth) {
+      return
+    }
+
     end = min(start + jobs_at_once * rows_per_job, row_count)
     bounds = List.filled_by((end - start).ceil_div(rows_per_job) + 1, job => {
       min(start + job * rows_per_job, end) * layout.row_words
@@ -33,15 +37,13 @@ pub fn link_twins(halves: Halves, edit state: Links, samples: u32) {
     })
 
     for part in waiting {
-      for (box, link) in part { layout.store(edit state.words, box, link) }
+      for (twin, link) in part { layout.store(edit state.words, twin, link) }
     }
   }
 }
 
 // The first twin is the one on the planet's side. All of those come before the others.
-inline fn is_first_twin(halves: Halves, box: Size) -> Bool {
-  box < 2 * halves.parents.keys.size and halves.parents.keys.half(box) >> (halves.depth - 1) == 0b10
-}
+inline fn is_first_twin(key: u64, depth: keys.Depth) -> Bool { key >> (depth - 1) == 0b10 }
 
 // Links the first twins among a part's boxes, and returns the other twins' links.
 fn link_part(
@@ -52,10 +54,14 @@ fn link_part(
   first: Size,
   edit words: [u32],
 ) -> List<(u32, Link)> {
+  parents = halves.parents.keys
+  end = min((first + words.size / layout.row_words * row_length) / 2, parents.size)
   var mirrors = List<u64>()
-  for box in first..first + words.size / layout.row_words * row_length {
-    if not is_first_twin(halves, box) { break }
-    mirrors.push(keys.mirror(halves.parents.keys.half(box), halves.depth))
+  for parent in parents.between(first / 2, end) {
+    for side in 0..2 {
+      key = keys.half(parent, side)
+      if is_first_twin(key, halves.depth) { mirrors.push(keys.mirror(key, halves.depth)) }
+    }
   }
 
   var twins = List.filled(mirrors.size, nowhere), centers = List<Probe>()
