@@ -14,7 +14,6 @@ import ./pruning { Probe }
 import ./region { Candidates, Region, certain, possible }
 
 const forecasts_per_job = 8
-const pairs_per_job = 4
 
 pub data Model { region: Region, flight: Flight }
 
@@ -62,14 +61,7 @@ fn Halves.land_sides(self, probes: [Probe], sides: Sides, kept: [Marks]) -> List
     })
   }
 
-  @decide(
-    probes,
-    sides,
-    kept,
-    pairs_per_job * 2 * lanes,
-    edit targets,
-    few => @fly_pairs(few, sides),
-  )
+  @decide(probes, sides, kept, 2 * lanes, edit targets, few => @fly_pair(few, sides))
   @decide(probes, sides, kept, lanes, edit targets, few => @fly_carefully(few, sides))
   targets
 }
@@ -170,24 +162,19 @@ simd fn doubt(found: Candidates) -> u32 {
   total
 }
 
-fn Halves.fly_pairs(self, probes: [Probe], sides: Sides) -> [Ends; 2] {
+fn Halves.fly_pair(self, probes: [Probe], sides: Sides) -> [Ends; 2] {
+  require probes.size <= 2 * lanes
+
   var ends = [Ends.with_room(probes.size), Ends.with_room((sides - 1) * probes.size)]
   var first = Batch {}, second = Batch {}
-  for few in probes.chunks(2 * lanes) {
-    split = min(few.size, lanes)
-    @start(few[..split], edit first)
-    @start(few[split..], edit second)
-    Fates { lost, doubtful } = @model.flight.advance_pair(edit first, edit second)
-    @add_landings(edit ends[..sides], edit first, split, u32.wrap(lost), u32.wrap(doubtful))
-    @add_landings(
-      edit ends[..sides],
-      edit second,
-      few.size - split,
-      u32(lost >> lanes),
-      u32(doubtful >> lanes),
-    )
-  }
-
+  split = min(probes.size, lanes)
+  @start(probes[..split], edit first)
+  @start(probes[split..], edit second)
+  Fates { lost, doubtful } = @model.flight.advance_pair(edit first, edit second)
+  @add_landings(edit ends[..sides], edit first, split, u32.wrap(lost), u32.wrap(doubtful))
+  (rest, rest_lost, rest_doubtful) =
+    (probes.size - split, u32(lost >> lanes), u32(doubtful >> lanes))
+  @add_landings(edit ends[..sides], edit second, rest, rest_lost, rest_doubtful)
   ends
 }
 

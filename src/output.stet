@@ -9,11 +9,13 @@ import ./sobol
 
 // A few small pieces are formatted at a time, so the text takes little memory however long it is.
 const boxes_per_piece = 16 * row_length
-const pieces_at_once = 16
+const pieces_at_once = 8
 
 // A float takes at most 25 bytes, so this has room for two and their commas.
 const field_room = 64
-const row_room = 5 * field_room
+
+// A row has a depth, a key of up to 19 digits, and then at most eight floats.
+const longest_row = 3 + 19 + 8 * 26 + 1
 
 pub table Format | header: Str {
   boxes          | "depth,key,x_min,x_max,y_min,y_max,vx_min,vx_max,vy_min,vy_max\n"
@@ -56,7 +58,7 @@ fn write_pieces<E>(
   format: pure fn(Size, edit [u8]) -> Size,
 ) {
   piece_count = count.ceil_div(boxes_per_piece)
-  room = min(count, boxes_per_piece) * row_room
+  room = min(count, boxes_per_piece) * longest_row + field_room
   var ready = List<Piece>(), next = List<Piece>()
   for start in 0..piece_count by pieces_at_once {
     wanted = min(pieces_at_once, piece_count - start)
