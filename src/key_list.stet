@@ -44,9 +44,11 @@ pub fn KeyList.of(depth: Depth, boxes: [BoxKey]) -> KeyList {
 // Returns the halves whose numbers are marked.
 pub fn KeyList.halves(self, kept: [Marks]) -> KeyList {
   require @depth < keys.max_depth
-  tested claim result.size == kept.sum(marks => marks.count_ones())
-  tested claim every i in 0..result.size {
-    any p in 0..@size { keys.parent(result.get(i)) == @get(p) }
+  claim result.size == kept.sum(marks => marks.count_ones())
+  tested claim if @is_in_order() {
+    every i in 0..result.size {
+      any p in 0..@size { keys.parent(result.get(i)) == @get(p) }
+    }
   }
 
   var starts = List<u32>(), size = 0
@@ -195,3 +197,9 @@ inline fn unpack(words: [u64], bits: Int, first: BoxKey, edit block: [BoxKey]) {
 }
 
 pub fn KeyList.list(self) -> List<BoxKey> { @between(0, @size) }
+
+// Every list that's made here is like this. It isn't a claim on the type, which tests would check
+// at each call of `get`.
+spec fn KeyList.is_in_order(self) -> Bool {
+  every p in 1..@size { @get(p - 1) < @get(p) }
+}

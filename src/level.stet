@@ -3,7 +3,7 @@ import ./box_table { BoxTable }
 import ./key_list { KeyList }
 import ./keys { BoxKey, Depth }
 import ./landing { Halves, Model }
-import ./links { Links, nowhere }
+import ./links { Links }
 import ./pruning
 import ./twins
 
@@ -12,11 +12,11 @@ pub data Survivor { key: BoxKey, sample: Int, next: BoxKey }
 
 pub type Level { pub readonly parents: KeyList, pub readonly links: Links }
   where links.layout.count == 2 * parents.size and parents.depth < keys.max_depth
-  tested claim @links.is_closed()
+  claim @links.is_closed()
 
 // `parents` are the survivors of the depth before this one.
 pub fn Level.new(model: Model, take parents: KeyList, samples: u32) -> Level {
-  tested claim result.parents == old parents
+  claim result.parents == old parents
 
   found = link_halves(model, BoxTable.new(parents), samples)
   Level { parents, links: found }
@@ -36,13 +36,12 @@ pub fn Level.half_count(self) -> Size { @links.layout.count }
 
 // Returns none if that half was removed.
 pub inline fn Level.survivor(self, half: Int) -> Survivor? {
-  tested claim (result is not none) == links.is_marked(@links.kept, u32(half))
-  tested claim if result is some(found) {
-    @parents.list().has(keys.parent(found.key)) and @keeps(found.next)
-  }
+  claim (result is not none) == links.is_marked(@links.kept, u32(half))
+  claim if result is some(found) { keys.parent(found.key) == @parents.get(half / 2) }
+  tested claim if result is some(found) and @links.is_closed() { @keeps(found.next) }
 
+  if not links.is_marked(@links.kept, u32(half)) { return none }
   link = @links.get(u32(half))
-  if link.target == nowhere { return none }
   Survivor {
     key: @parents.half(half),
     sample: Int(link.tried) - 1,

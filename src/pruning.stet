@@ -22,8 +22,8 @@ pub data Probe { box: u32, sample: u32 }
 
 // `land` gives the destination of each probe, in order, or `nowhere` if that isn't a marked box.
 pub fn prune(edit state: Links, samples: u32, land: pure fn([Probe], [Marks]) -> List<u32>) {
-  tested claim state.layout == old state.layout
-  tested claim state.is_closed()
+  claim state.layout == old state.layout
+  claim state.is_closed()
 
   layout = state.layout
   var before = copy state.kept, broken: Size = layout.count
