@@ -6,7 +6,12 @@
 - **Does "halves" mean one axis or all four?** One: each depth halves x, y, vx and vy in turn, so a
   box has two halves, and four depths make the grid twice as fine.
 - **Does the memory limit count the program itself?** No. It counts everything that grows with the
-  number of boxes, so that the same options stop at the same depth on every machine.
+  number of boxes, so that the same options stop at the same depth on every machine. It counts the
+  worst case, which is about three times what a real moon takes. Counting less would let a search go
+  a depth or two further, but would change where existing commands stop.
+- **What are a "packed key" and a "flat hash table"?** Each survivor is one key in a sorted list,
+  stored as its distance from a neighbor's. The table has open addressing, and neighbors share a
+  slot. If the boxes are too scattered for it to fit the memory limit, the list is searched instead.
 - **Is stopping at the memory limit a failure?** No. The command says so, and exits with 0.
 
 ## Rules that must always hold
@@ -17,6 +22,7 @@
 5. The search stays within my memory limit. When it gets there I have the last complete depth, and
    no part of the next.
 6. A path that hits the moon or leaves the region never counts as lingering.
+7. A shortcut, such as a forecast, never changes what I'm given.
 
 ## Other rules
 - Depth 0 is the whole region. It isn't sampled or printed.
