@@ -25,9 +25,7 @@ pub const no_box: BoxKey = 0
 
 pub inline fn parent(key: BoxKey) -> BoxKey { key >> 1 }
 
-// Returns 0 for a lower half, and 1 for an upper one.
-pub inline fn side(key: BoxKey) -> Int { Int(key & 1) }
-
+// `side` is 0 for the lower half, and 1 for the upper one.
 pub inline fn half(key: BoxKey, side: Int) -> BoxKey {
   require key < 1 << max_depth, 0 <= side <= 1
   claim parent(result) == key

@@ -16,7 +16,8 @@ pub inline fn Region.value_at(self, axis: Axis, cells: F64) -> F64 {
   (cells / middle - 1.0) * @extent(axis)
 }
 
-// Returns one of a box's sample points. Number 0 is its center.
+// Returns one of a box's sample points. Number 0 is its center. This and `locate` are the plain
+// versions, which the tests compare the search with.
 pub inline fn Region.sample(self, key: BoxKey, depth: Depth, number: sobol.Number) -> State {
   corner = keys.corner(key, depth)
   fractions = sobol.point(number)
