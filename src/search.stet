@@ -40,6 +40,7 @@ pub fn run_with_paths<E>(plan: Plan, report: fn(Level, Summary) fails E) {
 pub fn run_with_keys<E>(plan: Plan, report: nonblocking fn(KeyList, Summary) fails E) {
   var survivors = KeyList.of(0, [keys.whole_region]), last: Summary? = none
   for depth in 1..=plan.final_depth {
+    // No depth is begun unless all of it fits.
     invariant bytes_to_halve(survivors.size) <= plan.memory
 
     (_, kept) = parallel.both_complete(
