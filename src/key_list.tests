@@ -19,7 +19,7 @@ fn expect_halves(depth: Depth, count: Size, seed: u64) {
   start = rng.below(end + 1)
   expect list.between(start, end) == boxes[start..end]
 
-  var kept = List.filled(2 * count / row_length + 1, u32(0)), expected = List<BoxKey>()
+  var kept = List.filled(2 * boxes.size / row_length + 1, u32(0)), expected = List<BoxKey>()
   for number, key in boxes.flat_map(box => [2 * box, 2 * box + 1]) {
     if rng.below(3) > 0 {
       kept[number / row_length] |= u32(1) << (number % row_length)

@@ -1,5 +1,7 @@
 // Each box's link to another, and whether it's still kept. The boxes are only numbers here, and
 // they're stored in rows of 32.
+part proofs/marks
+
 import masks
 import parallel
 import cpu/simd
@@ -133,7 +135,32 @@ pub fn Links.is_closed(self) -> Bool {
   not verdicts.has(false)
 }
 
+pub spec fn has_mark(marks: [Marks], box: Int) -> Bool {
+  0 <= box < row_length * marks.size and (marks[box / row_length] >> (box % row_length)) & 1 == 1
+}
+
+// The boxes below `end` that are marked, in order.
+pub spec fn marked_below(marks: [Marks], end: Int) -> [Int] {
+  decreases end
+  claim every box in result { 0 <= box < end and has_mark(marks, box) }
+  claim every box in 0..end {
+    if has_mark(marks, box) { result.has(box) }
+  }
+
+  claim every j in 0..result.size {
+    every i in 0..j { result[i] < result[j] }
+  }
+
+  if end <= 0 { return [] }
+  earlier = marked_below(marks, end - 1)
+  if has_mark(marks, end - 1) { earlier + [end - 1] } else { earlier }
+}
+
+pub spec fn marked(marks: [Marks]) -> [Int] { marked_below(marks, row_length * marks.size) }
+
 pub inline fn is_marked(marks: [Marks], box: u32) -> Bool {
+  claim result == has_mark(marks, box)
+
   (marks[box / row_length] >> Int(box % row_length)) & 1 == 1
 }
 
