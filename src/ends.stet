@@ -8,6 +8,7 @@ import cpu/simd512
 import ./box_table { BoxTable }
 import ./forecast
 import ./gravity { lanes }
+import ./key_list { KeyList }
 import ./keys { BoxKey }
 import ./links { Marks, nowhere }
 import ./region { Candidates, anywhere, possible }
@@ -98,12 +99,28 @@ pub simd fn Ends.settle(self, parents: BoxTable, kept: [Marks], edit targets: [u
   }
 }
 
+// `number` is the number of the kept half that is this box, or `nowhere` if there's none.
+pub spec fn is_number_of(parents: KeyList, kept: [Marks], box: BoxKey, number: u32) -> Bool {
+  if number == nowhere {
+    every half in 0..2 * parents.size {
+      not links.has_mark(kept, half) or parents.half_key(half) != box
+    }
+  } else {
+    number < 2 * parents.size and parents.half_key(number) == box and links.has_mark(kept, number)
+  }
+}
+
 // Gives each box's number, or `nowhere` if it isn't kept.
 pub simd fn number_each(parents: BoxTable, boxes: [BoxKey], kept: [Marks], edit numbers: [u32]) {
   require boxes.size == numbers.size
+  require 2 * parents.keys.size <= undecided, 2 * parents.keys.size <= kept.size * links.row_length
+  claim every i, box in boxes { is_number_of(parents.keys, kept, box, numbers[i]) }
 
   var row = [keys.no_box; lanes], first: Size = 0
   while first + lanes <= boxes.size {
+    invariant first <= boxes.size
+    invariant every i in 0..first { is_number_of(parents.keys, kept, boxes[i], numbers[i]) }
+
     for k in 0..lanes { row[k] = boxes[first + k] }
     found = number_row(parents, row, kept)
     for k in 0..lanes { numbers[first + k] = found[k] }
@@ -119,6 +136,8 @@ pub simd fn number_each(parents: BoxTable, boxes: [BoxKey], kept: [Marks], edit 
 // No survivor is the parent of `keys.no_box`.
 inline fn number_row(parents: BoxTable, boxes: [BoxKey; lanes], kept: [Marks]) -> [u32; lanes] {
   require kept.size > 0
+  proved require 2 * parents.keys.size <= min(undecided, kept.size * links.row_length)
+  claim every k, box in boxes { is_number_of(parents.keys, kept, box, result[k]) }
 
   simd512.enable()
   simd.enable_gathers()
@@ -142,5 +161,30 @@ inline fn number_row(parents: BoxTable, boxes: [BoxKey; lanes], kept: [Marks]) -
     }
   }
 
+  prove every k, box in boxes { is_number_of(parents.keys, kept, box, numbers[k]) } by {
+    numbers_half(parents.keys, kept, box, positions[k])
+  }
+
   numbers
+}
+
+proof fn numbers_half(parents: KeyList, kept: [Marks], box: BoxKey, position: u32) {
+  require 2 * parents.size <= undecided
+  require if position == box_table.missing {
+    not parents.boxes.has(box >> 1)
+  } else {
+    parents.boxes.get(position) == box >> 1
+  }
+
+  spec number = (position <<% 1) | (u32.wrap(box) & 1)
+  claim if position != box_table.missing {
+    number == 2 * position + box % 2 and number < 2 * parents.size
+  }
+
+  claim is_number_of(
+    parents,
+    kept,
+    box,
+    if position != box_table.missing and links.has_mark(kept, number) { number } else { nowhere },
+  )
 }
