@@ -12,7 +12,7 @@ pub data Survivor { key: BoxKey, sample: Int, next: BoxKey }
 
 pub type Level { pub readonly parents: KeyList, pub readonly links: Links }
   where links.layout.count == 2 * parents.size and parents.depth < keys.max_depth
-  claim @links.is_closed()
+  claim @links.holds_itself_up()
 
 // `parents` are the survivors of the depth before this one.
 pub fn Level.new(model: Model, take parents: KeyList, samples: u32) -> Level {
@@ -23,6 +23,8 @@ pub fn Level.new(model: Model, take parents: KeyList, samples: u32) -> Level {
 }
 
 pub fn link_halves(model: Model, parents: BoxTable, samples: u32) -> Links {
+  claim result.holds_itself_up()
+
   halves = Halves.new(model, parents)
   var found = Links.new(2 * parents.keys.size, samples)
   twins.link_twins(halves, edit found, samples)
@@ -34,11 +36,17 @@ pub inline fn Level.depth(self) -> Depth { @parents.depth + 1 }
 
 pub fn Level.half_count(self) -> Size { @links.layout.count }
 
+pub spec fn Level.kept_boxes(self) -> [BoxKey] { @parents.marked_halves(@links.kept) }
+
 // Returns none if that half was removed.
 pub inline fn Level.survivor(self, half: Int) -> Survivor? {
   claim (result is not none) == links.is_marked(@links.kept, u32(half))
   claim if result is some(found) { keys.parent(found.key) == @parents.get(half / 2) }
-  tested claim if result is some(found) and @links.is_closed() { @keeps(found.next) }
+
+  // A path starts in a box that was kept, and ends in one.
+  claim if result is some(found) {
+    @kept_boxes().has(found.key) and @kept_boxes().has(found.next)
+  }
 
   if not links.is_marked(@links.kept, u32(half)) { return none }
   link = @links.get(u32(half))
@@ -51,12 +59,8 @@ pub inline fn Level.survivor(self, half: Int) -> Survivor? {
 
 // The links are freed first, to make room.
 pub fn Level.into_survivors(take self) -> KeyList {
+  claim result.depth == old @depth() and result.boxes == old @kept_boxes()
+
   Level { parents, links: found } = take self
   parents.halves(found.into_kept())
-}
-
-spec fn Level.keeps(self, key: BoxKey) -> Bool {
-  any half in 0..@half_count() {
-    links.is_marked(@links.kept, u32(half)) and key == 2 * @parents.get(half / 2) + half % 2
-  }
 }

@@ -29,8 +29,15 @@ pub type RowWords = Int where 32 <= it <= 48
 
 inline fn Layout.target_mask(self) -> u32 { u32((1 << @target_bits) - 1) }
 
+// A box's own word, which has all of its target.
+pub spec fn Layout.target_of(self, words: [u32], box: Int) -> u32 {
+  (words.get(box / row_length * @row_words + box % row_length) else 0) & @target_mask()
+}
+
 // A link to nowhere comes back as one to the box after the last, which is never kept.
 pub inline fn Layout.load(self, words: [u32], at: u32) -> Link {
+  claim result.target == @target_of(words, at)
+
   row = Int(at / row_length) * @row_words
   var packed = u64(words[row + at % row_length])
   if @row_words > row_length {
@@ -105,34 +112,78 @@ pub fn Links.new(count: Size, samples: u32) -> Links {
   }
 }
 
+// Each box that's kept links to a box that's kept.
+pub spec fn Links.holds_itself_up(self) -> Bool {
+  every box in 0..row_length * @kept.size { @is_held(box) }
+}
+
+spec fn Links.is_held(self, box: Int) -> Bool {
+  not has_mark(@kept, box) or has_mark(@kept, @layout.target_of(@words, box))
+}
+
 pub inline fn Links.get(self, box: u32) -> Link {
   link = @layout.load(@words, box)
   if is_marked(@kept, box) { link } else { Link { ..link, target: nowhere } }
 }
 
 // Frees the links.
-pub fn Links.into_kept(take self) -> List<Marks> { take @kept }
+pub fn Links.into_kept(take self) -> List<Marks> {
+  claim result == old @kept
+
+  take @kept
+}
 
 pub fn Links.kept_count(self) -> Size { @kept.sum(marks => marks.count_ones()) }
 
-// Whether each box that's kept links to a box that's kept. This doesn't use `find_broken`, so that
-// it can catch a mistake there.
+// This doesn't use `find_broken`, so that it can catch a mistake there.
 pub fn Links.is_closed(self) -> Bool {
+  claim if result { @holds_itself_up() }
+
   verdicts = parallel.filled_by(@kept.size.ceil_div(rows_per_job), job => {
-    var is_held = true
-    for row in job * rows_per_job..min((job + 1) * rows_per_job, @kept.size) {
-      var held: Marks = 0
-      for k, packed in @words[row * @layout.row_words..][..row_length] {
-        held |= u32(is_marked(@kept, packed & @layout.target_mask())) << k
-      }
-
-      is_held &= @kept[row] & ~held == 0
-    }
-
-    is_held
+    @are_rows_closed(job * rows_per_job, min((job + 1) * rows_per_job, @kept.size))
   })
 
+  prove every box in 0..row_length * @kept.size {
+    if verdicts[box / row_length / rows_per_job] { @is_held(box) }
+  }
+
   not verdicts.has(false)
+}
+
+fn Links.are_rows_closed(self, start: Size, end: Size) -> Bool {
+  require end <= @kept.size
+  claim if result {
+    every box in row_length * start..row_length * end { @is_held(box) }
+  }
+
+  var is_closed = true
+  for row in start..end {
+    invariant if is_closed {
+      every box in row_length * start..row_length * row { @is_held(box) }
+    }
+
+    var held: Marks = 0
+    for k, packed in @words[row * @layout.row_words..][..row_length] {
+      invariant every i in 0..row_length {
+        if has_bit32(held, i) {
+          has_mark(@kept, @layout.target_of(@words, row_length * row + i))
+        }
+      }
+
+      prove packed & @layout.target_mask() == @layout.target_of(@words, row_length * row + k)
+      held |= u32(is_marked(@kept, packed & @layout.target_mask())) << k
+    }
+
+    prove every box in row_length * row..row_length * (row + 1) {
+      if @kept[row] & ~held == 0 { @is_held(box) }
+    } by {
+      masks_bit(@kept[row], held, box % row_length)
+    }
+
+    is_closed &= @kept[row] & ~held == 0
+  }
+
+  is_closed
 }
 
 pub spec fn has_mark(marks: [Marks], box: Int) -> Bool {

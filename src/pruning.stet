@@ -23,7 +23,7 @@ pub data Probe { box: u32, sample: u32 }
 // `land` gives the destination of each probe, in order, or `nowhere` if that isn't a marked box.
 pub fn prune(edit state: Links, samples: u32, land: pure fn([Probe], [Marks]) -> List<u32>) {
   claim state.layout == old state.layout
-  claim state.is_closed()
+  claim state.holds_itself_up()
 
   layout = state.layout
   var before = copy state.kept, broken: Size = layout.count

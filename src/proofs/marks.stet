@@ -94,3 +94,8 @@ pub proof fn starts_at(marks: [Marks], count: Int) {
   counts_within_row(marks, row, bit)
   prove is_tail(marks[row], from_bit(marks[row], bit)) by bits
 }
+
+proof fn masks_bit(marks: Marks, others: Marks, bit: Int) {
+  require 0 <= bit < 32
+  claim if marks & ~others == 0 and has_bit32(marks, bit) { has_bit32(others, bit) } by bits
+}
