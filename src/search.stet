@@ -22,6 +22,16 @@ pub data Summary { depth: Depth, kept: Size, halves: Size, ending: Ending? }
 // Calls `report` with each depth once it's complete. Its paths take too much memory to keep while
 // the next depth is worked out, so that waits for the report.
 pub fn run_with_paths<E>(plan: Plan, report: fn(Level, Summary) fails E) {
+  // Each depth halves just the boxes that the last report kept, starting from the whole region.
+  claim before report_paths(level, summary, _) {
+    summary.depth == level.depth()
+      and if last report_paths(earlier, _, _) returned _ {
+        level.parents.boxes == earlier.kept_boxes() and level.depth() == earlier.depth() + 1
+      } else {
+        level.parents.boxes == [keys.whole_region] and level.depth() == 1
+      }
+  }
+
   var parents = KeyList.of(0, [keys.whole_region])
   for depth in 1..=plan.final_depth {
     // No depth is begun unless all of it fits.
@@ -29,22 +39,44 @@ pub fn run_with_paths<E>(plan: Plan, report: fn(Level, Summary) fails E) {
 
     level = Level.new(plan.model, parents, samples_at(depth, plan.samples))
     summary = summarize(plan, depth, level.links.kept_count(), level.half_count())
-    report(level, summary)
+    report_paths(level, summary, report)
     if summary.ending is not none { return }
     parents = level.into_survivors()
   }
 }
 
+// Every report goes through here, so that a claim can name its calls.
+inline fn report_paths<E>(level: Level, summary: Summary, report: fn(Level, Summary) fails E) {
+  report(level, summary)
+}
+
 // The same, with only each depth's keys. The next depth needs those anyway, so it's worked out
 // while they're reported.
 pub fn run_with_keys<E>(plan: Plan, report: nonblocking fn(KeyList, Summary) fails E) {
+  // Each depth halves all of the last one's survivors, starting from the whole region.
+  claim before KeyList.halves(parents, _) {
+    if last KeyList.halves(_, _) returned earlier {
+      parents.boxes == earlier.boxes
+    } else {
+      parents.boxes == [keys.whole_region]
+    }
+  }
+
   var survivors = KeyList.of(0, [keys.whole_region]), last: Summary? = none
+  var reports = Reports { latest: proof_only(survivors) }
   for depth in 1..=plan.final_depth {
     // No depth is begun unless all of it fits.
     invariant bytes_to_halve(survivors.size) <= plan.memory
+    invariant if last is some(summary) {
+      follows(reports.latest, survivors) and summary.depth == survivors.depth
+    } else {
+      reports.latest == survivors
+    }
+
+    invariant survivors.depth == depth - 1
 
     (_, kept) = parallel.both_complete(
-      () => if last is some(summary) { report(survivors, summary) },
+      () => if last is some(summary) { reports.send(survivors, summary, report) },
       () => link_halves(plan.model, BoxTable.new(survivors), samples_at(depth, plan.samples))
         .into_kept(),
     )
@@ -52,9 +84,32 @@ pub fn run_with_keys<E>(plan: Plan, report: nonblocking fn(KeyList, Summary) fai
     half_count = 2 * survivors.size
     survivors = survivors.halves(kept)
     summary = summarize(plan, depth, survivors.size, half_count)
-    if summary.ending is not none { return report(survivors, summary) }
+    if summary.ending is not none { return reports.send(survivors, summary, report) }
     last = summary
   }
+}
+
+// A claim can't look back at calls that are made beside other work. So this remembers the latest
+// report's keys, which are at first the whole region.
+type Reports { latest: ProofOnly<KeyList> }
+
+inline fn Reports.send<E>(
+  edit self,
+  survivors: KeyList,
+  summary: Summary,
+  report: nonblocking fn(KeyList, Summary) fails E,
+) {
+  // No depth is skipped, and each box is a half of one in the last report.
+  proved require follows(@latest, survivors) and summary.depth == survivors.depth
+  claim @latest == survivors
+
+  @latest = proof_only(survivors)
+  report(survivors, summary)
+}
+
+spec fn follows(earlier: KeyList, later: KeyList) -> Bool {
+  later.depth == earlier.depth + 1
+    and every key in later.boxes { earlier.boxes.has(keys.parent(key)) }
 }
 
 inline fn summarize(plan: Plan, depth: Depth, kept: Size, halves: Size) -> Summary {
