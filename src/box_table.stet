@@ -39,11 +39,15 @@ const slot_bytes = 16
 // If the boxes are so scattered that the families and slots would take more than `most_bytes`,
 // there are none, and a key is found by searching the list.
 pub type BoxTable { pub readonly keys: read KeyList, families: List<Group>, slots: Slots }
-  claim @keys.size < missing
+  claim @keys.size < missing and @bytes() <= most_bytes(@keys.size)
   claim @families.is_empty() or are_families(@keys.boxes, @families)
   claim @families.is_empty() or holds_all(@slots.clans, @slots.families, family_names(@keys.boxes))
 
-// The most that a table takes besides its keys.
+// What a table takes besides its keys, and the most that it may.
+pub spec fn BoxTable.bytes(self) -> Int {
+  8 * (@families.size + @slots.clans.size + @slots.families.size)
+}
+
 pub fn most_bytes(key_count: Size) -> Int { 11 * key_count + 4096 }
 
 // The more slots there are for each clan, the fewer searches read a second one.

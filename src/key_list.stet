@@ -35,6 +35,12 @@ pub spec fn are_at_depth(boxes: [BoxKey], depth: Depth) -> Bool {
   every key in boxes { 1 << depth <= key < 2 << depth }
 }
 
+pub spec fn KeyList.bytes(self) -> Int {
+  claim result <= (16 + 8 * block_size) * @size.ceil_div(block_size)
+
+  8 * (@firsts.size + @places.size + @words.size)
+}
+
 inline fn start_of(place: u64) -> u64 { place >> 3 }
 inline fn scale_of(place: u64) -> Int { Int(place & 7) }
 
@@ -68,10 +74,8 @@ pub fn KeyList.of(depth: Depth, boxes: [BoxKey]) -> KeyList {
 
 // Returns the halves whose numbers are marked.
 pub fn KeyList.halves(self, kept: [Marks]) -> KeyList {
-  require @depth < keys.max_depth
-  require kept.size == 2 * @size / row_length + 1
-  require kept[kept.size - 1] >> (2 * @size % row_length) == 0
-  claim result.size == kept.sum(marks => marks.count_ones())
+  require @depth < keys.max_depth, are_marks_for(@size, kept)
+  claim result.size == kept.sum(marks => marks.count_ones()) and result.size <= 2 * @size
   claim result.depth == @depth + 1 and result.boxes == @marked_halves(kept)
 
   // Each box that a depth keeps is a half of a survivor from the depth before.
@@ -108,6 +112,13 @@ pub fn KeyList.halves(self, kept: [Marks]) -> KeyList {
   })
 
   KeyList { depth: @depth + 1, size, firsts, places, words, boxes: proof_only(boxes) }
+}
+
+// Whether there's a mark, set or not, for each half of this many boxes, and none is set beyond
+// them.
+pub fn are_marks_for(box_count: Size, kept: [Marks]) -> Bool {
+  kept.size == 2 * box_count / row_length + 1
+    and kept[kept.size - 1] >> (2 * box_count % row_length) == 0
 }
 
 // The box at position p has the halves numbered 2p and 2p + 1.

@@ -4,6 +4,7 @@ import ./key_list { KeyList }
 import ./keys { BoxKey, Depth }
 import ./landing { Halves, Model }
 import ./links { Links }
+import ./memory { fits_estimate }
 import ./pruning
 import ./twins
 
@@ -24,6 +25,12 @@ pub fn Level.new(model: Model, take parents: KeyList, samples: u32) -> Level {
 
 pub fn link_halves(model: Model, parents: BoxTable, samples: u32) -> Links {
   claim result.holds_itself_up()
+
+  // The keys, the table, the links and pruning's copy of the marks are all held at once.
+  claim fits_estimate(
+    parents.keys.bytes() + parents.bytes() + result.bytes() + 4 * result.kept.size,
+    parents.keys.size,
+  )
 
   halves = Halves.new(model, parents)
   var found = Links.new(2 * parents.keys.size, samples)
@@ -63,4 +70,16 @@ pub fn Level.into_survivors(take self) -> KeyList {
 
   Level { parents, links: found } = take self
   parents.halves(found.into_kept())
+}
+
+// Then the table and the links are gone. While the halves are packed, there are the parents, their
+// marks, the new list, and 4 bytes more for each of its blocks.
+pub proof fn packing_fits_estimate(parents: KeyList, kept: [links.Marks]) {
+  require parents.depth < keys.max_depth, key_list.are_marks_for(parents.size, kept)
+  claim if parents.halves(kept) returns halves {
+    fits_estimate(
+      parents.bytes() + 4 * kept.size + halves.bytes() + halves.size / 16 + 4,
+      parents.size,
+    )
+  }
 }

@@ -93,9 +93,17 @@ pub simd fn Layout.find_broken(
 
 pub data Links { layout: Layout, words: List<u32>, kept: List<Marks> }
 
+pub spec fn Links.bytes(self) -> Int { 4 * (@words.size + @kept.size) }
+
+// There's a row for every box, and for the one after the last.
+pub spec fn Links.has_rows(self) -> Bool {
+  @kept.size == @layout.count / row_length + 1 and @words.size == @kept.size * @layout.row_words
+}
+
 // Every box starts out kept, with no sample tried.
 pub fn Links.new(count: Size, samples: u32) -> Links {
   require count < nowhere, count.bit_width() + samples.bit_width() <= 48
+  claim result.layout.count == count and result.has_rows()
 
   row_words = if count.bit_width() + samples.bit_width() > 32 { 48 } else { 32 }
   var kept = List.filled(count / row_length + 1, u32.max_value())
@@ -193,7 +201,8 @@ pub spec fn has_mark(marks: [Marks], box: Int) -> Bool {
 // The boxes below `end` that are marked, in order.
 pub spec fn marked_below(marks: [Marks], end: Int) -> [Int] {
   decreases end
-  claim every box in result { 0 <= box < end and has_mark(marks, box) }
+  claim every at, box in result { at <= box < end and has_mark(marks, box) }
+  claim result.size <= max(end, 0)
   claim every box in 0..end {
     if has_mark(marks, box) { result.has(box) }
   }

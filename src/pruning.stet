@@ -23,6 +23,7 @@ pub data Probe { box: u32, sample: u32 }
 // `land` gives the destination of each probe, in order, or `nowhere` if that isn't a marked box.
 pub fn prune(edit state: Links, samples: u32, land: pure fn([Probe], [Marks]) -> List<u32>) {
   claim state.layout == old state.layout
+  claim state.words.size == old state.words.size and state.kept.size == old state.kept.size
   claim state.holds_itself_up()
 
   layout = state.layout

@@ -5,6 +5,7 @@ import ./key_list { KeyList }
 import ./keys { Depth }
 import ./landing { Model }
 import ./level { Level, link_halves }
+import ./memory { bytes_to_halve }
 
 pub type FinalDepth = Int where 1 <= it <= keys.max_depth
 pub type Samples = Int where 1 <= it <= 4096
@@ -127,12 +128,6 @@ fn ending_after(plan: Plan, depth: Depth, survivor_count: Size) -> Ending? {
   if depth >= plan.final_depth { return :deep_enough }
   needed = bytes_to_halve(survivor_count)
   if needed > plan.memory { :memory_limit(needed) } else { none }
-}
-
-// This is what --memory is compared with, so changing it changes where a search stops. It has room
-// for the widest keys and links and the most scattered boxes, and most searches use far less.
-fn bytes_to_halve(survivor_count: Size) -> Int {
-  32 * survivor_count + 521 * survivor_count.ceil_div(2048) + 12
 }
 
 // Lingering paths may start in only a thousandth of a large box, and losing it would lose them all.

@@ -18,6 +18,9 @@ const jobs_at_once = 16
 
 // No sample may have been tried yet.
 pub fn link_twins(halves: Halves, edit state: Links, samples: u32) {
+  claim state.layout == old state.layout and state.kept == old state.kept
+  claim state.words.size == old state.words.size
+
   (layout, row_count) = (state.layout, state.kept.size)
   for start in 0..row_count by jobs_at_once * rows_per_job {
     box = start * row_length

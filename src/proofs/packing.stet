@@ -113,8 +113,7 @@ spec fn marks_only_halves(list: KeyList, kept: [Marks]) -> Bool {
 }
 
 proof fn halves_are_in_order(list: KeyList, kept: [Marks]) {
-  require list.depth < keys.max_depth, kept.size == 2 * list.size / row_length + 1
-  require kept[kept.size - 1] >> (2 * list.size % row_length) == 0
+  require list.depth < keys.max_depth, are_marks_for(list.size, kept)
   claim marks_only_halves(list, kept)
   claim are_in_order(list.marked_halves(kept))
   claim are_at_depth(list.marked_halves(kept), list.depth + 1)

@@ -1,0 +1,33 @@
+#!/usr/bin/env python3
+"""Measures the built program's peak memory at several limits. The peak depends a little on the
+machine, so run this by hand, as `PROGRAM=tmp/main slow/peak_memory.py`, after `stet build`."""
+import os
+import subprocess
+
+# README.md allows this much for the program itself, on four cores.
+PROGRAM_MB = 10
+
+SEARCHES = {
+    "Deimos": "--gm 96200 --radius 6200 --period 30.3h --reach 40000",
+    "Phobos": "--gm 711200 --radius 11100 --period 27554s --reach 50000",
+    "Deimos, with wide links": "--gm 96200 --radius 6200 --period 30.3h --reach 40000"
+                               " --samples 4096 --flight 1s",
+}
+
+
+def peak_mb(options):
+    search = subprocess.Popen([os.environ["PROGRAM"], *options.split()], text=True,
+                              stdout=subprocess.DEVNULL, stderr=subprocess.PIPE)
+    progress = search.stderr.read()
+    _, status, usage = os.wait4(search.pid, 0)
+    assert status == 0 and "stopped at the memory limit" in progress, progress
+    return usage.ru_maxrss / 1024
+
+
+os.sched_setaffinity(0, sorted(os.sched_getaffinity(0))[:4])
+for name, options in SEARCHES.items():
+    for limit_mb in (32, 256):
+        for format in ("boxes", "paths"):
+            peak = peak_mb(f"{options} --depth 60 --memory {limit_mb}M --format {format}")
+            print(f"{name}, {format}, --memory {limit_mb}M: {peak:.0f} MB")
+            assert peak <= limit_mb + PROGRAM_MB

@@ -1,0 +1,54 @@
+// These measure the real heap, so they also see spare room, copies and scratch lists, which the
+// claims don't count.
+import tasks
+import ./box_table { BoxTable }
+import ./gravity { Flight, Moon }
+import ./key_list { KeyList }
+import ./landing { Model }
+import ./level
+import ./region { Region }
+import ./search { Plan }
+
+// There's no gravity, and the flight is so short that each box's center stays in it.
+const still = Model {
+  region: Region { reach: 1e6, speed: 2.0 },
+  flight: Flight.new(Moon { gm: 0.0, radius: 1.0, turn_rate: 0.0 }, 1e6, 0.001, 1),
+}
+
+const survivor_count = 1 << 17
+
+// The pool of samples to fly, which doesn't grow with the number of boxes.
+const scratch_bytes = 1 << 19
+
+test "a search whose boxes all survive keeps its heap within the limit" {
+  plan = Plan { model: still, final_depth: 60, samples: 1, memory: bytes_to_halve(survivor_count) }
+  wants_paths = each(false, true)
+  most_kept = tasks.isolated(limits: tasks.Limits { memory: plan.memory }, () => {
+    var kept: Size = 0
+    if wants_paths {
+      search.run_with_paths(plan, (_, summary) => { kept = summary.kept })
+    } else {
+      search.run_with_keys(plan, (_, summary) => { kept = summary.kept })
+    }
+
+    kept
+  })
+
+  expect most_kept == 2 * survivor_count
+}
+
+// Each block of keys spans over 32 bits, the table fills its share, and the links take six bytes.
+test "the worst case keeps its heap within the estimate" {
+  limit = bytes_to_halve(survivor_count) + scratch_bytes
+  kept = tasks.isolated(limits: tasks.Limits { memory: limit }, () => {
+    parents = KeyList.of(59, List.filled_by(survivor_count, i => {
+      u64((1 << 59) + ((i / 8) << 40) + i % 8)
+    }))
+
+    found = level.link_halves(still, BoxTable.new(parents), 1 << 20)
+    expect found.layout.row_words == 48
+    parents.halves(found.into_kept()).size
+  })
+
+  expect kept == 2 * survivor_count
+}
