@@ -17,6 +17,7 @@ import cpu/simd512
 import ./gravity { lanes }
 import ./key_list { KeyList, are_in_order }
 import ./keys { BoxKey }
+import ./links
 
 const family_bits = 5
 const clan_bits = 2 * family_bits
@@ -236,7 +237,7 @@ pub simd fn BoxTable.find_each(self, wanted: [BoxKey; lanes]) -> [u32; lanes] {
     }
 
     k = displaced.trailing_zeros()
-    proof clears_one_lane(displaced)
+    proof links.clears_first_bit(displaced)
     displaced &= displaced - 1
     groups[k] = @families_of(wanted[k] >> clan_bits, homes[k])
   }

@@ -1,6 +1,6 @@
 // Each box's link to another, and whether it's still kept. The boxes are only numbers here, and
 // they're stored in rows of 32.
-part proofs/marks
+part proofs/marks, proofs/layout
 
 import masks
 import parallel
@@ -25,7 +25,7 @@ pub type Marks = u32
 pub data Layout { count: u32, target_bits: TargetBits, row_words: RowWords }
 
 pub type TargetBits = Int where 0 <= it <= 32
-pub type RowWords = Int where 32 <= it <= 48
+pub type RowWords = Int where 32 <= it <= 48 and it % 16 == 0
 
 inline fn Layout.target_mask(self) -> u32 { u32((1 << @target_bits) - 1) }
 
@@ -34,9 +34,14 @@ pub spec fn Layout.target_of(self, words: [u32], box: Int) -> u32 {
   (words.get(box / row_length * @row_words + box % row_length) else 0) & @target_mask()
 }
 
+// Whether there's room for any box's number, and for any count of samples up to this one.
+pub spec fn Layout.has_room(self, samples: Int) -> Bool {
+  @count < 1 << @target_bits and samples < 1 << (@row_words - @target_bits)
+}
+
 // A link to nowhere comes back as one to the box after the last, which is never kept.
 pub inline fn Layout.load(self, words: [u32], at: u32) -> Link {
-  claim result.target == @target_of(words, at)
+  claim result == @link_at(words, at) and result.target == @target_of(words, at)
 
   row = Int(at / row_length) * @row_words
   var packed = u64(words[row + at % row_length])
@@ -48,6 +53,15 @@ pub inline fn Layout.load(self, words: [u32], at: u32) -> Link {
 }
 
 pub inline fn Layout.store(self, edit words: [u32], at: u32, link: Link) {
+  claim words.size == old words.size
+  claim if @has_room(link.tried) {
+    @link_at(words, at) == Link { ..link, target: min(link.target, @count) }
+  }
+
+  claim every other in 0..row_length * (words.size / @row_words) {
+    other == at or @link_at(words, other) == @link_at(old words, other)
+  }
+
   row = Int(at / row_length) * @row_words
   packed = u64(min(link.target, @count)) | (u64(link.tried) << @target_bits)
   words[row + at % row_length] = u32.wrap(packed)
@@ -56,6 +70,9 @@ pub inline fn Layout.store(self, edit words: [u32], at: u32, link: Link) {
     edit pair = words[row + row_length + at % 16]
     pair = (pair & ~(u32(0xffff) << shift)) | (u32(u16(packed >> 32)) << shift)
   }
+
+  proof stores_one_link(self, old words, words, at, packed)
+  proof unpacks_link(self, min(link.target, @count), link.tried)
 }
 
 // Finds the first row, from `start` on, where a box that's marked in `own` links to one that isn't
@@ -68,6 +85,11 @@ pub simd fn Layout.find_broken(
   kept: [Marks],
 ) -> (Size, Marks)? {
   require kept.size > 0
+  claim if result is some((row, broken)) {
+    row < own.size and every k in 0..row_length {
+      if has_bit32(broken, k) { not has_mark(kept, @target_of(words, row_length * row + k)) }
+    }
+  }
 
   simd512.enable()
   simd.enable_gathers()
@@ -85,6 +107,12 @@ pub simd fn Layout.find_broken(
     }
 
     broken = own[row] & masks.bitmask_x32(k => found[k] & 1 == 0)
+    prove every k in 0..row_length {
+      if has_bit32(broken, k) {
+        found[k] & 1 == 0 and packed[k] & mask == @target_of(words, row_length * row + k)
+      }
+    }
+
     if broken != 0 { return (row, broken) }
   }
 
@@ -104,20 +132,34 @@ pub spec fn Links.has_rows(self) -> Bool {
 pub fn Links.new(count: Size, samples: u32) -> Links {
   require count < nowhere, count.bit_width() + samples.bit_width() <= 48
   claim result.layout.count == count and result.has_rows()
+  claim result.layout.has_room(samples)
+  claim every box in 0..row_length * result.kept.size {
+    has_mark(result.kept, box) == (box < count)
+      and result.layout.link_at(result.words, box) == Link { target: u32(count), tried: 0 }
+  }
 
   row_words = if count.bit_width() + samples.bit_width() > 32 { 48 } else { 32 }
+  layout = Layout { count: u32(count), target_bits: count.bit_width(), row_words }
   var kept = List.filled(count / row_length + 1, u32.max_value())
   kept[count / row_length] = (u32(1) << (count % row_length)) - 1
   var words = List.filled(kept.size * row_words, u32(0))
-  words.parallel_chunks(rows_per_job * row_words, (_, edit rows) => {
-    for start in 0..rows.size by row_words { rows[start..start + row_length].fill(u32(count)) }
+  words.parallel_chunks(rows_per_job * row_words, (first, edit rows) => {
+    invariant words.size == kept.size * row_words
+    invariant every at, word in words {
+      word == if at < first { first_word(layout, at) } else { 0 }
+    }
+
+    for row in 0..rows.size / row_words {
+      invariant every at, word in rows {
+        word == if at < row * row_words { first_word(layout, at) } else { 0 }
+      }
+
+      rows[row * row_words..][..row_length].fill(u32(count))
+    }
   })
 
-  Links {
-    layout: Layout { count: u32(count), target_bits: count.bit_width(), row_words },
-    words,
-    kept,
-  }
+  proof starts_untried(layout, words)
+  Links { layout, words, kept }
 }
 
 // Each box that's kept links to a box that's kept.
@@ -225,5 +267,12 @@ pub inline fn is_marked(marks: [Marks], box: u32) -> Bool {
 }
 
 pub inline fn unmark(edit marks: [Marks], box: u32) {
+  require box / row_length < marks.size
+  claim marks.size == old marks.size
+  claim every other in 0..row_length * marks.size {
+    has_mark(marks, other) == (has_mark(old marks, other) and other != box)
+  }
+
+  proof clears_bit(marks[box / row_length], box % row_length)
   marks[box / row_length] &= ~(u32(1) << Int(box % row_length))
 }

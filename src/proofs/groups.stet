@@ -215,11 +215,3 @@ proof fn finds_key(boxes: [BoxKey], families: [Group], clan: Group, key: BoxKey)
     prove is_answer(boxes, boxes.size, key, position_of(families[found], key))
   }
 }
-
-proof fn clears_one_lane(lanes_left: u32) {
-  require lanes_left != 0
-  claim every k in 0..32 {
-    has_bit(lanes_left & (lanes_left -% 1), k)
-      == (has_bit(lanes_left, k) and k != lanes_left.trailing_zeros())
-  } by bits
-}

@@ -99,3 +99,18 @@ proof fn masks_bit(marks: Marks, others: Marks, bit: Int) {
   require 0 <= bit < 32
   claim if marks & ~others == 0 and has_bit32(marks, bit) { has_bit32(others, bit) } by bits
 }
+
+proof fn clears_bit(marks: Marks, bit: Int) {
+  require 0 <= bit < 32
+  claim every k in 0..32 {
+    has_bit32(marks & ~(u32(1) <<% bit), k) == (has_bit32(marks, k) and k != bit)
+  } by bits
+}
+
+pub proof fn clears_first_bit(bits: u32) {
+  require bits != 0
+  claim has_bit32(bits, bits.trailing_zeros()) by bits
+  claim every k in 0..32 {
+    has_bit32(bits & (bits -% 1), k) == (has_bit32(bits, k) and k != bits.trailing_zeros())
+  } by bits
+}
