@@ -1,11 +1,12 @@
 import math { tau }
 import random
+import ./flights { drawn_flight, drawn_start, flight_of }
 import ./gravity { Moon }
 
 const deimos = Moon { gm: 96_200.0, radius: 6200.0, turn_rate: tau / 109_080.0 }
 
-fn forecaster_for(flight: Flight) -> Forecaster {
-  Forecaster.new(flight, 3.6) else panic("this flight should suit a forecast")
+fn forecaster_for(flight: Flight, usual_speed: F64 = 3.6) -> Forecaster {
+  Forecaster.new(flight, usual_speed) else panic("this flight should suit a forecast")
 }
 
 // Checks each lane against the real flight, and returns the forecasts.
@@ -136,4 +137,115 @@ test "there's no forecast for flights that it doesn't suit" {
     Flight.new(Moon { ..deimos, turn_rate: 0.001 }, 40_000.0, 22_623.0, 163),
   )
   expect Forecaster.new(flight, 3.6) is none
+}
+
+test "the bound holds for any flight that's forecast, however long, wide, weak or fast" (
+  seed: u64,
+) {
+  var rng = random.new(seed)
+  (flight, speed) = drawn_flight(edit rng)
+  _ = checked(forecaster_for(flight, speed), starts_by(_ => drawn_start(edit rng, flight, speed)))
+}
+
+// A lane with no bound passes any check, so these have to give some. No flight that's both the
+// longest and the widest has one, since its rounding alone could leave the tube.
+table Extreme | steps: Int | gm: F64 | turn: F64 | reach: F64 | speed: F64 {
+  longest     | 16_384     | 1e-9    | 0.0       | 4.0        | 1e-5
+  turning     | 16_384     | 1e-8    | 5e-5      | 8.0        | 1e-4
+  widest      | 500        | 1e-6    | 1e-4      | 1e5        | 0.01
+  roughest    | 8          | 0.0156  | 0.0625    | 10.0       | 0.2
+  fastest     | 8          | 1e-6    | 0.0       | 1e5        | 1e3
+}
+
+test "it holds at each of the limits, where some flights still have a bound" {
+  at = each(Extreme.all)
+  var rng = random.new(1)
+  flight = flight_of(at.steps, at.gm, at.turn, at.reach)
+  ends = checked(
+    forecaster_for(flight, at.speed),
+    starts_by(_ => drawn_start(edit rng, flight, at.speed)),
+  )
+  expect ends.position_error.any(error => error.is_finite())
+}
+
+// Random roundings mostly cancel, and use little of the bound. Here each step is just too short to
+// change a single-precision position, so they all add up, and a bound that's too small would fail.
+test "it holds when every step is rounded away, with little to spare" {
+  (x, reach, steps) = each((2.0, 4.0, 4096), (16.0, 256.0, 4096), (256.0, 65_536.0, 256))
+  speed = 0.99 * x * ulp
+  flight = flight_of(steps, 1.001e-12, 0.0, reach)
+  ends = checked(
+    forecaster_for(flight, speed),
+    starts_by(k => [x * (1.0 + 1e-5 * F64(k)), 0.0, speed, 0.0]),
+  )
+  expect ends.position_error.all(error => F64(error) < 1.2 * speed * F64(steps))
+}
+
+// The plain version of the bound: the two lines at the top of forecast.stet, taken a step at a time
+// along a path in double precision. It has no strides, tangents or series.
+fn plain_errors(flight: Flight, start: gravity.State) -> (F64, F64) {
+  (rounding, angle) = (0.5.powi(24), flight.turn.atan())
+  (gm, inward) = (2.0 * flight.half_gm * angle.cos(), 4.0 * (angle / 2.0).sin().powi(2))
+  outward = 3.0 * flight.turn * flight.turn * angle.cos()
+  (dx, dy) = (start[2] / flight.speed_unit, start[3] / flight.speed_unit)
+  var x = start[0] / flight.length_unit + dx / 2.0, y = start[1] / flight.length_unit + dy / 2.0
+  var vx = x - (x - dx) * angle.cos() - (y - dy) * angle.sin()
+  var vy = y - (y - dy) * angle.cos() + (x - dx) * angle.sin()
+  var e = rounding * x.hypot(y), d = rounding * vx.hypot(vy)
+  for step in 0..flight.steps {
+    (r, cos, sin) = (x.hypot(y), (F64(step) * angle).cos(), (F64(step) * angle).sin())
+    (pull, along) = (gm / r.powi(3), outward * (x * cos + y * sin))
+    (vx, vy) = (vx + along * cos - (pull + inward) * x, vy + along * sin - (pull + inward) * y)
+    (x, y) = (x + vx, y + vy)
+    d += (2.0 * pull + outward - inward) * e
+      + rounding * (2.0 * vx.hypot(vy) + 18.0 * pull * r + 6.0 * (outward - inward) * r)
+    e += d + rounding * x.hypot(y)
+  }
+
+  // A flight ends in the middle of its last drift.
+  (e - d / 2.0, d)
+}
+
+// Returns how many lanes had a bound to compare.
+fn compare_with_plain(flight: Flight, speed: F64, starts: [Batch; batches]) -> Size {
+  var ends = Forecasts {}, compared: Size = 0
+  forecaster_for(flight, speed).fly(starts, edit ends)
+  for number, start in starts {
+    var real = copy start
+    lost = flight.advance(edit real)
+    for lane in 0..lanes {
+      // The bound is only for paths that aren't lost.
+      k = number * lanes + lane
+      if (lost >> lane) & 1 == 1 or not ends.position_error[k].is_finite() { continue }
+      (e, d) = plain_errors(flight, start.get(lane))
+      expect e <= F64(ends.position_error[k]) and d <= F64(ends.velocity_error[k])
+      compared += 1
+    }
+  }
+
+  compared
+}
+
+// Real roundings seldom come near the worst case, so real flights would hide most slips in a term.
+test "the bound is never below the worst case that the plain version adds up" (seed: u64) {
+  var rng = random.new(seed)
+  (flight, speed) = drawn_flight(edit rng)
+  _ = compare_with_plain(flight, speed, starts_by(_ => drawn_start(edit rng, flight, speed)))
+}
+
+// In each of these, a different term does the most. The paths start on the x axis, and go along y.
+table Ruling    | steps: Int | gm: F64 | turn: F64 | reach: F64 | x: F64 | vy: F64 {
+  gravity       | 360        | 4e-4    | 0.0       | 2.5        | 2.0    | 0.01414
+  rough_steps   | 36         | 0.015   | 0.0       | 1.7        | 1.5    | 0.1
+  pull_rounding | 60         | 4e-3    | 0.0       | 2.1        | 2.0    | 0.0447
+  tide          | 600        | 1e-11   | 0.005     | 4.0        | 1.5    | -0.015
+  rough_tide    | 48         | 1e-11   | 0.0625    | 4.0        | 1.5    | -0.1875
+  speed         | 12         | 1e-11   | 0.0       | 30.0       | 2.0    | 2.0
+}
+
+test "nor is it where one term does the most" {
+  at = each(Ruling.all)
+  starts = starts_by(k => [at.x * (1.0 + 1e-4 * F64(k)), 0.0, 0.0, at.vy])
+  flight = flight_of(at.steps, at.gm, at.turn, at.reach)
+  expect compare_with_plain(flight, (at.vy + at.turn * at.x).abs(), starts) == width
 }

@@ -1,5 +1,6 @@
 import math { tau }
 import random
+import ./flights { drawn_flight, drawn_start }
 import ./gravity { Moon }
 import ./key_list { KeyList }
 import ./keys { BoxKey }
@@ -28,8 +29,7 @@ fn plain_landings(model: Model, depth: Depth, starts: [(BoxKey, u32)]) -> List<B
   landings
 }
 
-// Flies a sample from each of some random boxes. Most of the boxes where they land are in the
-// table, and so are some of their neighbors, which a forecast could take for them.
+// Flies a sample from each of some random boxes.
 fn compare(seed: u64, depth: Depth, steps: Int, count: Size) {
   var rng = random.new(seed)
   moon = moons[rng.below(moons.size)]
@@ -47,6 +47,12 @@ fn compare(seed: u64, depth: Depth, steps: Int, count: Size) {
 
   starts =
     List.filled_by(count, _ => (u64((1 << depth) + rng.below(1 << depth)), u32(rng.below(300))))
+  compare_starts(edit rng, model, depth, starts)
+}
+
+// Most of the boxes where the samples land are in the table, and so are some of their neighbors,
+// which a forecast could take for them.
+fn compare_starts(edit rng: random.Rng, model: Model, depth: Depth, starts: [(BoxKey, u32)]) {
   landings = plain_landings(model, depth, starts)
   var family = Set.of(starts.map(start => keys.parent(start.0)))
   for landing in landings {
@@ -93,3 +99,21 @@ test "each sample lands where the plain version says" (
 
 // From depth 44 on, a forecast's error is a good part of a box.
 test "so it does for a full pool" { compare(each(1, 2, 3), each(3, 30, 44, 52, 60), 24, 900) }
+
+type FineDepth = Int where 32 <= it <= 60
+
+test "so it does for any flight that's forecast, however long or wide" (
+  seed: u64,
+  depth: FineDepth,
+) {
+  var rng = random.new(seed)
+  (flight, speed) = drawn_flight(edit rng)
+  region = Region { reach: flight.reach * flight.length_unit, speed: 2.0 * speed }
+  var starts = List<(BoxKey, u32)>()
+  while starts.size < width {
+    key = region.locate(drawn_start(edit rng, flight, speed), depth) else continue
+    starts.push((key, u32(rng.below(300))))
+  }
+
+  compare_starts(edit rng, Model { region, flight }, depth, starts)
+}
