@@ -234,6 +234,25 @@ pub simd fn Forecaster.fly(self, starts: [Batch; batches], edit ends: Forecasts)
   @finish(paths, track, edit ends)
 }
 
+// Flies the first batch in full, and returns whether its forecasts were true.
+pub fn Forecaster.bears_out(self, first: Batch, ends: Forecasts) -> Bool {
+  var real = copy first
+  lost = @flight.advance(edit real)
+  for k in 0..lanes {
+    is_lost = (lost >> k) & 1 == 1
+    if ends.fate[k] == (if is_lost { surely_clear } else { surely_lost }) { return false }
+    if is_lost or not ends.position_error[k].is_finite() { continue }
+
+    [x, y, vx, vy] = real.get(k)
+    (length, speed) = (@flight.length_unit, @flight.speed_unit)
+    e = (x / length - F64(ends.x[k])).hypot(y / length - F64(ends.y[k]))
+    d = (vx / speed - F64(ends.vx[k])).hypot(vy / speed - F64(ends.vy[k]))
+    if not (e <= F64(ends.position_error[k]) and d <= F64(ends.velocity_error[k])) { return false }
+  }
+
+  true
+}
+
 // A flight begins and ends in the middle of a drift. A forecast covers the whole of both drifts.
 // This leaves the paths in `ends`, where the first drift ends, and rounds each number only once.
 simd fn Forecaster.launch(self, starts: [Batch; batches], edit ends: Forecasts, edit track: Track) {

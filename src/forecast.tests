@@ -249,3 +249,25 @@ test "nor is it where one term does the most" {
   flight = flight_of(at.steps, at.gm, at.turn, at.reach)
   expect compare_with_plain(flight, (at.vy + at.turn * at.x).abs(), starts) == width
 }
+
+type Slip = position | velocity | called_lost | called_clear | not_a_number
+
+test "the spot check passes true forecasts, and notices any kind of wrong one" {
+  forecaster = forecaster_for(Flight.new(deimos, 40_000.0, 22_623.0, 163))
+
+  // The first lane falls on the moon, and the rest orbit it.
+  starts = starts_by(k => if k == 0 { [0.0, 9000.0, 0.0, 0.0] } else { [18_000.0, 0.0, 0.0, -3.7] })
+  var ends = checked(forecaster, starts)
+  expect forecaster.bears_out(starts[0], ends)
+
+  last = lanes - 1
+  match each(Slip.all) {
+    :position => ends.y[last] += 2.0 * ends.position_error[last]
+    :velocity => ends.vx[last] -= 2.0 * ends.velocity_error[last]
+    :called_lost => ends.fate[last] = surely_lost
+    :called_clear => ends.fate[0] = surely_clear
+    :not_a_number => ends.x[last] = F32.nan()
+  }
+
+  expect not forecaster.bears_out(starts[0], ends)
+}

@@ -142,6 +142,10 @@ fn Halves.foresee(self, forecaster: Forecaster, probes: [Probe]) -> Ends {
     }
 
     forecaster.fly(starts, edit forecasts)
+    if is_spot_checked(next[0]) and not forecaster.bears_out(starts[0], forecasts) {
+      panic("a flight ended outside its forecast's bound")
+    }
+
     @model.region.enclose(@model.flight, forecasts, @depth, edit found)
     ends.add(found.lowest[..next.size], found.verdict[..next.size])
     ends.add_others(found, next.size)
@@ -154,6 +158,12 @@ fn Halves.foresee(self, forecaster: Forecaster, probes: [Probe]) -> Ends {
   }
 
   ends
+}
+
+// The bound isn't proved, so every run tries it on its own flights. This picks one set of forecasts
+// in 128, and a third of those are flown. The factor is 2^32 over the golden ratio.
+inline fn is_spot_checked(first: Probe) -> Bool {
+  ((first.box +% first.sample) *% 0x9e37_79b9) >> 25 == 0
 }
 
 simd fn doubt(found: Candidates) -> u32 {

@@ -117,3 +117,10 @@ test "so it does for any flight that's forecast, however long or wide" (
 
   compare_starts(edit rng, Model { region, flight }, depth, starts)
 }
+
+test "about one set of forecasts in 128 is spot checked" {
+  expect List
+      .filled_by(128_000, box => Probe { box: u32(96 * box), sample: 0 })
+      .count(probe => is_spot_checked(probe))
+    is 950..=1050
+}
