@@ -73,7 +73,6 @@ pub fn BoxTable.new(keys: KeyList, slots_per_clan: Size = 8) -> BoxTable {
 
   var families = List.filled(family_count, u64(0))
   parallel.parts(edit families, bounds, (job, edit part) => {
-    invariant families.size == family_count
     invariant every number in 0..families_before_job(keys.boxes, job) {
       number < families.size and is_family(keys.boxes, number, families[number])
     }
@@ -128,14 +127,14 @@ fn fill_families(list: KeyList, job: Size, edit families: [Group]) {
     invariant every j in 0..i { is_family(list.boxes, earlier + j, families[j]) }
 
     proof names_grow(list.boxes, min((job + 1) * keys_per_job, list.size), start + at)
-    prove start + at < (job + 1) * keys_per_job
     (first, name) = (start + at, keys[at] >> family_bits)
     var family = u64(first) << 32
     proof starts_family(list.boxes, first)
     while at < keys.size and keys[at] >> family_bits == name {
-      invariant first <= start + at and at <= keys.size and family >> 32 == first
-      invariant runs_to(family, start + at)
-      invariant answers(list.boxes, start + at, family, name)
+      // The family is right about every key so far.
+      invariant answers(list.boxes, start + at, family, name) and runs_to(family, start + at)
+
+      // It has at most 32 keys, so it ends among those that were read.
       invariant if start + at == first {
         family == u64(first) << 32
       } else {
@@ -162,9 +161,7 @@ fn Slots.new(keys: KeyList, families: [Group], slot_count: Size) -> Slots {
 
   proof names_are_in_order(keys.boxes, keys.size)
   var clans = List.filled(slot_count, u64(0)), groups = List.filled(slot_count, u64(0))
-  proof starts_empty(clans, groups, names)
   for number, family in families {
-    invariant clans.size == slot_count and groups.size == slot_count
     invariant holds(clans, groups, names, number)
 
     name = keys.get(Int(family >> 32)) >> family_bits
@@ -173,6 +170,8 @@ fn Slots.new(keys: KeyList, families: [Group], slot_count: Size) -> Slots {
     var at = Int(home_slot(clan, u32(slot_count)))
     while groups[at] != 0 and clans[at] & ~passed_over != clan {
       invariant 0 <= at < slot_count and clans.size == slot_count
+
+      // Each slot on the way is marked, so a later search for this clan gets here too.
       invariant holds(clans, groups, names, number) and leads_to(clans, clan, at)
 
       spec before = clans
@@ -275,11 +274,7 @@ inline fn BoxTable.families_of(self, clan: u64, home: u32) -> Group {
   claim answers(names, names.size, result, clan)
 
   var at = Int(home)
-  while @slots.clans[at] ^ clan > passed_over {
-    invariant 0 <= at < @slots.clans.size and leads_to(@slots.clans, clan, at)
-
-    at = next_slot(at, @slots.clans.size)
-  }
+  while @slots.clans[at] ^ clan > passed_over { at = next_slot(at, @slots.clans.size) }
 
   proof ends_search(@slots.clans, @slots.families, names, clan, at)
   if @slots.clans[at] & ~passed_over == clan { @slots.families[at] } else { 0 }
@@ -290,11 +285,6 @@ fn BoxTable.search_list(self, key: BoxKey) -> u32 {
 
   var low = 0, high = @keys.size
   while low < high {
-    invariant 0 <= low <= high <= @keys.size
-    invariant every p, box in @keys.boxes {
-      if box == key { low <= p < high }
-    }
-
     middle = (low + high) / 2
     if @keys.get(middle) == key { return u32(middle) }
     if @keys.get(middle) < key { low = middle + 1 } else { high = middle }

@@ -118,9 +118,6 @@ pub simd fn number_each(parents: BoxTable, boxes: [BoxKey], kept: [Marks], edit 
 
   var row = [keys.no_box; lanes], first: Size = 0
   while first + lanes <= boxes.size {
-    invariant first <= boxes.size
-    invariant every i in 0..first { is_number_of(parents.keys, kept, boxes[i], numbers[i]) }
-
     for k in 0..lanes { row[k] = boxes[first + k] }
     found = number_row(parents, row, kept)
     for k in 0..lanes { numbers[first + k] = found[k] }

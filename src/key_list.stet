@@ -58,12 +58,10 @@ pub fn KeyList.of(depth: Depth, boxes: [BoxKey]) -> KeyList {
   require every key in boxes { 1 << depth <= key < 2 << depth }
   claim result.depth == depth and result.boxes == boxes
 
-  prove are_in_order(boxes)
   firsts = List.filled_by(boxes.size.ceil_div(block_size), number => boxes[number * block_size])
   (places, word_count) = lay_out(firsts, boxes.last() else keys.no_box, proof_only(boxes))
   var words = List.filled(word_count, u64(0))
   for number, place in places {
-    invariant words.size == word_count
     invariant every n in 0..number { holds_block(words, 0, places[n], block_of(boxes, n)) }
 
     pack(boxes.chunk_up_to(number, block_size), place, 0, edit words)
@@ -139,8 +137,6 @@ fn block_starts(kept: [Marks]) -> (List<u32>, Size) {
   var starts = List<u32>(), size: Size = 0
   for row, marks in kept {
     invariant size == links.count_in_rows(kept, row) and starts.size == size.ceil_div(block_size)
-    invariant size == kept[..row].sum(each => each.count_ones())
-    invariant every n, start in starts { links.marked(kept).get(n * block_size) == Int(start) }
 
     proof links.counts_row(kept, row)
     before_next = starts.size * block_size - size
@@ -206,14 +202,8 @@ fn lay_out(firsts: [BoxKey], last: BoxKey, boxes: ProofOnly<List<BoxKey>>) -> (L
   var places = List<u64>(), word_count: Size = 0
   places.reserve_exact(firsts.size)
   for number, first in firsts {
-    invariant places.size == number and is_laid_out(boxes, places, word_count)
-
     widest = (firsts.get(number + 1) else last) - first
     scale = scale_for(widest)
-    spec place = u64(8 * word_count + scale)
-    prove start_of(place) == word_count and scale_of(place) == scale
-    prove every key in block_of(boxes, number) { first <= key <= first + widest }
-    prove fits(block_of(boxes, number), scale)
     places.push(u64(8 * word_count + scale))
     word_count += 1 << scale
   }
@@ -322,14 +312,12 @@ pub fn KeyList.between(self, start: Size, end: Size) -> List<BoxKey> {
   (first_block, end_block) = (start / block_size, end.ceil_div(block_size))
   var found = List.filled((end_block - first_block) * block_size, keys.no_box)
   for number in first_block..end_block {
-    invariant found.size == (end_block - first_block) * block_size
     invariant every p in first_block * block_size..min(number * block_size, @size) {
       found[p - first_block * block_size] == @boxes[p]
     }
 
     edit block = found.chunk(number - first_block, block_size)
     (first, place) = (@firsts[number], @places[number])
-    prove holds_block(@words, 0, place, block_of(@boxes, number))
     words = @words[Int(start_of(place))..][..1 << scale_of(place)]
     match scale_of(place) {
       3 => unpack(words, 3, first, edit block)
@@ -337,8 +325,6 @@ pub fn KeyList.between(self, start: Size, end: Size) -> List<BoxKey> {
       5 => unpack(words, 5, first, edit block)
       else => unpack(words, 6, first, edit block)
     }
-
-    prove every k, key in block_of(@boxes, number) { block[k] == key }
   }
 
   found.truncate(end - first_block * block_size)
@@ -358,7 +344,7 @@ inline fn unpack(words: [u64], scale: Int, first: BoxKey, edit block: [BoxKey]) 
       invariant every i in 0..at * per_word + k { block[i] == first + distance_at(words, scale, i) }
 
       distance = (word >> (k * bits)) & (u64.max_value() >> (64 - bits))
-      prove distance == distance_at(words, scale, at * per_word + k) by { cases scale }
+      prove distance == distance_at(words, scale, at * per_word + k)
       block[at * per_word + k] = first + distance
     }
   }

@@ -107,11 +107,6 @@ pub simd fn Layout.find_broken(
     }
 
     broken = own[row] & masks.bitmask_x32(k => found[k] & 1 == 0)
-    prove every k in 0..row_length {
-      if has_bit32(broken, k) {
-        found[k] & 1 == 0 and packed[k] & mask == @target_of(words, row_length * row + k)
-      }
-    }
 
     if broken != 0 { return (row, broken) }
   }
@@ -144,7 +139,6 @@ pub fn Links.new(count: Size, samples: u32) -> Links {
   kept[count / row_length] = (u32(1) << (count % row_length)) - 1
   var words = List.filled(kept.size * row_words, u32(0))
   words.parallel_chunks(rows_per_job * row_words, (first, edit rows) => {
-    invariant words.size == kept.size * row_words
     invariant every at, word in words {
       word == if at < first { first_word(layout, at) } else { 0 }
     }
@@ -220,14 +214,7 @@ fn Links.are_rows_closed(self, start: Size, end: Size) -> Bool {
         }
       }
 
-      prove packed & @layout.target_mask() == @layout.target_of(@words, row_length * row + k)
       held |= u32(is_marked(@kept, packed & @layout.target_mask())) << k
-    }
-
-    prove every box in row_length * row..row_length * (row + 1) {
-      if @kept[row] & ~held == 0 { @is_held(box) }
-    } by {
-      masks_bit(@kept[row], held, box % row_length)
     }
 
     is_closed &= @kept[row] & ~held == 0
@@ -273,6 +260,5 @@ pub inline fn unmark(edit marks: [Marks], box: u32) {
     has_mark(marks, other) == (has_mark(old marks, other) and other != box)
   }
 
-  proof clears_bit(marks[box / row_length], box % row_length)
   marks[box / row_length] &= ~(u32(1) << Int(box % row_length))
 }

@@ -42,21 +42,18 @@ pub fn prune(edit state: Links, samples: u32, land: pure fn([Probe], [Marks]) ->
   var before = copy state.kept, broken: Size = layout.count
   loop {
     invariant state.layout == layout and before == state.kept
-    invariant state.words.size == start.words.size and state.kept.size == start.kept.size
     invariant every graph: Graph {
       if lands_by(graph, land) and is_fair_start(graph, start, samples) {
         is_between_rounds(graph, state, samples)
       }
     }
 
-    spec earlier = state
     rows = rows_per_part(before.size, broken * Int(samples))
     round = Round { layout, samples, kept: before }
     var tallies = List.filled(before.size.ceil_div(rows), Tally {})
     edit words = state.words[..]
     edit kept = state.kept[..]
     parallel.each_index(tallies.size, part => {
-      invariant words.size == earlier.words.size and kept.size == earlier.kept.size
       invariant every graph: Graph {
         if lands_by(graph, land) and is_fair_start(graph, start, samples) {
           round.is_part(graph, 0, words, kept)
@@ -79,12 +76,12 @@ pub fn prune(edit state: Links, samples: u32, land: pure fn([Probe], [Marks]) ->
       }
     })
 
+    // Any set that holds itself up was kept whole until this round. A box that has just gone missed
+    // all of those boxes, and so isn't in such a set.
     prove every graph: Graph {
       if lands_by(graph, land) and is_fair_start(graph, start, samples) {
-        is_between_rounds(graph, state, samples)
+        keeps_supported(graph, state.kept, layout.count, samples)
       }
-    } by {
-      ends_round(graph, round, state)
     }
 
     if tallies.all(tally => tally.removed == 0) { break }
@@ -93,9 +90,6 @@ pub fn prune(edit state: Links, samples: u32, land: pure fn([Probe], [Marks]) ->
   }
 
   if not state.is_closed() { panic("a box was kept without a path into another") }
-  prove every graph: Graph {
-    if is_between_rounds(graph, state, samples) { has_first_hits(graph, state, samples) }
-  }
 }
 
 // `land` may refuse some probes. A claim can only leave out such calls of a named function.
@@ -189,21 +183,10 @@ inline fn Round.gather(
   var remaining = broken, removed: Size = 0
   while remaining != 0 {
     invariant marks.size == old marks.size and @are_broken(words, marks.size, row, remaining)
-    invariant every graph: Graph {
-      if @is_part(graph, first, words, old marks) and @are_due(graph, old pool) {
-        @is_part(graph, first, words, marks) and @are_due(graph, pool)
-      }
-    }
 
     at = u32(row * row_length + remaining.trailing_zeros())
-    proof links.clears_first_bit(remaining)
     remaining &= remaining - 1
     tried = @layout.load(words, at).tried
-    prove every graph: Graph {
-      if @is_part(graph, first, words, marks) {
-        tried <= @samples and misses(graph, @kept, first + at, tried)
-      }
-    }
 
     if tried < @samples {
       pool.push(Probe { box: first + at, sample: tried })
@@ -239,7 +222,6 @@ fn Round.record(
   // Whether a sample hit can't be predicted, so the boxes are sorted out without a branch.
   var settled = List.filled(pool.size, (u32(0), Link { target: 0, tried: 0 })), left = 0
   for i, target in targets {
-    invariant 0 <= left <= i and pool.size == targets.size and settled.size == targets.size
     invariant every j in i..pool.size { pool[j] == (old pool)[j] }
     invariant every graph: Graph {
       if @is_ready()
@@ -251,19 +233,6 @@ fn Round.record(
     }
 
     (box, tried) = (pool[i].box, pool[i].sample + 1)
-    prove every graph: Graph {
-      if @is_ready()
-          and @are_due(graph, old pool)
-          and are_answers(graph, @kept, old pool, targets) {
-        if target == nowhere and tried < @samples {
-          @is_due(graph, Probe { box, sample: tried })
-        } else {
-          @is_settled(graph, box, Link { target, tried })
-        }
-      }
-    } by {
-      takes_answer(graph, self, pool[i], target)
-    }
 
     settled[i - left] = (box, Link { target, tried })
     pool[left] = Probe { box, sample: tried }
@@ -272,15 +241,6 @@ fn Round.record(
 
   var removed: Size = 0
   for (box, link) in settled[..targets.size - left] {
-    invariant words.size == old words.size and marks.size == old marks.size
-    invariant every graph: Graph {
-      if @is_part(graph, first, old words, old marks)
-          and @are_due(graph, old pool)
-          and are_answers(graph, @kept, old pool, targets) {
-        @is_part(graph, first, words, marks)
-      }
-    }
-
     removed += Int(@settle(first, box, link, edit words, edit marks))
   }
 
@@ -339,8 +299,6 @@ fn Round.land_several(
   all_targets = ask(land, probes, @kept)
   prove every graph: Graph {
     if lands_by(graph, land) { are_answers(graph, @kept, probes, all_targets) }
-  } by {
-    unfold lands_by(graph, land)
   }
 
   var targets = List<u32>(), at = 0

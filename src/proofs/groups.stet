@@ -80,13 +80,6 @@ proof fn names_are_in_order(boxes: [BoxKey], end: Int) {
   if end > 0 { names_are_in_order(boxes, end - 1) }
 }
 
-proof fn has_no_members(group: Group) {
-  require not has_members(group)
-  claim every name: u64 { position_of(group, name) == missing } by {
-    prove position_in(group, name) == missing by bits
-  }
-}
-
 // A new member that's above the others goes after them, and doesn't move them.
 proof fn counts_new_member(group: Group, name: u64, other: u64) {
   require u32.wrap(group) >> (name % 32) == 0
@@ -138,10 +131,8 @@ proof fn adds_member(names: [u64], end: Int, group: Group) {
     finds_last_member(group, last)
     prove is_answer(names, end, last, position_of(group, last))
     prove last < name
-    prove if last_member(group) < name % 32 { u32.wrap(group) >> (name % 32) == 0 } by bits
   }
 
-  prove u32.wrap(group) >> (name % 32) == 0
   sets_bit(group, name)
   prove every other: u64 {
     if other >> family_bits == name >> family_bits {
@@ -161,24 +152,11 @@ proof fn sets_bit(group: Group, name: u64) {
   claim u32.wrap(grown).count_ones() == u32.wrap(group).count_ones() + 1 by bits
 }
 
-proof fn starts_group(names: [u64], end: Int, prefix: u64) {
-  require 0 <= end <= names.size < missing
-  require every p in 0..end { names[p] >> family_bits != prefix }
-
-  spec group = u64(end << 32)
-  claim answers(names, end, group, prefix) and runs_to(group, end) and group >> 32 == end
-
-  prove not has_members(u64(end << 32))
-  has_no_members(u64(end << 32))
-}
-
 proof fn starts_family(boxes: [BoxKey], first: Int) {
   require are_in_order(boxes), 0 <= first < boxes.size < missing, begins_family(boxes, first)
 
   spec group = u64(first << 32)
   claim answers(boxes, first, group, boxes[first] >> family_bits) and runs_to(group, first)
-
-  starts_group(boxes, first, boxes[first] >> family_bits)
 }
 
 proof fn ends_family(boxes: [BoxKey], first: Int, end: Int, family: Group) {
@@ -189,7 +167,6 @@ proof fn ends_family(boxes: [BoxKey], first: Int, end: Int, family: Group) {
   claim is_family(boxes, names_below(boxes, end).size - 1, family)
 
   names_grow(boxes, end, boxes.size)
-  prove every p in end..boxes.size { boxes[p] >> family_bits != boxes[first] >> family_bits }
 }
 
 // A clan's group leads to a family, and that leads to a key.
@@ -207,11 +184,9 @@ proof fn finds_key(boxes: [BoxKey], families: [Group], clan: Group, key: BoxKey)
   )
 
   found = position_of(clan, key >> family_bits)
-  prove is_answer(family_names(boxes), families.size, key >> family_bits, found)
   if found == missing {
     prove every p in 0..boxes.size { boxes[p] != key } by { names_grow(boxes, p + 1, boxes.size) }
   } else {
     prove is_family(boxes, found, families[found])
-    prove is_answer(boxes, boxes.size, key, position_of(families[found], key))
   }
 }

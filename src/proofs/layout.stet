@@ -30,19 +30,11 @@ proof fn unpacks_link(layout: Layout, target: u32, tried: u32) {
   spec packed = u64(target) | (u64(tried) <<% layout.target_bits)
   claim if layout.has_room(tried) and target <= layout.count {
     packed < 1 << layout.row_words and layout.unpacked(packed) == Link { target, tried }
-  } by {
-    cases layout.target_bits
   }
 }
 
 spec fn with_half(pair: u32, is_upper: Bool, half: u16) -> u32 {
   if is_upper { (pair & 0xffff) | (u32(half) << 16) } else { (pair & 0xffff_0000) | u32(half) }
-}
-
-proof fn sets_half(pair: u32, is_upper: Bool, half: u16) {
-  claim half_of(with_half(pair, is_upper, half), is_upper) == half by bits
-  claim half_of(with_half(pair, is_upper, half), not is_upper)
-    == half_of(pair, not is_upper) by bits
 }
 
 proof fn stores_one_link(layout: Layout, before: [u32], after: [u32], at: Int, packed: u64) {
@@ -67,11 +59,6 @@ proof fn stores_one_link(layout: Layout, before: [u32], after: [u32], at: Int, p
   claim every other in 0..row_length * after.size {
     other == at or layout.packed_at(after, other) == layout.packed_at(before, other)
   }
-
-  cases layout.row_words == row_length
-  if layout.row_words != row_length {
-    sets_half(before[shared], at % row_length >= 16, u16.wrap(packed >> 32))
-  }
 }
 
 // Some whole rows have the same links by themselves.
@@ -80,8 +67,6 @@ pub proof fn rows_stand_alone(layout: Layout, words: [u32], start: Int, end: Int
   claim every at in 0..row_length * (end - start) {
     layout.link_at(words[start * layout.row_words..end * layout.row_words], at)
       == layout.link_at(words, row_length * start + at)
-  } by {
-    cases layout.row_words == row_length
   }
 }
 
@@ -95,6 +80,5 @@ proof fn starts_untried(layout: Layout, words: [u32]) {
     layout.link_at(words, box) == Link { target: layout.count, tried: 0 }
   } by {
     unpacks_link(layout, layout.count, 0)
-    prove layout.packed_at(words, box) == layout.count by { cases layout.row_words == row_length }
   }
 }

@@ -24,10 +24,7 @@ pub spec fn from_bit(row: Marks, bit: Int) -> Marks {
 
 proof fn one_bit_more(row: Marks, bit: Int) {
   require 0 <= bit < 32
-  claim from_bit(row, bit).count_ones()
-      == from_bit(row, bit + 1).count_ones() + ((row >> bit) & 1) by {
-    cases bit
-  }
+  claim from_bit(row, bit).count_ones() == from_bit(row, bit + 1).count_ones() + ((row >> bit) & 1)
 }
 
 proof fn counts_within_row(marks: [Marks], row: Int, bit: Int) {
@@ -48,7 +45,6 @@ pub proof fn counts_row(marks: [Marks], row: Int) {
   claim is_walk(marks, row, marks[row], count_in_rows(marks, row))
 
   counts_within_row(marks, row, 0)
-  prove is_tail(marks[row], marks[row]) by bits
 }
 
 proof fn has_place(marks: [Marks], box: Int, end: Int) {
@@ -76,7 +72,6 @@ pub proof fn takes_next(marks: [Marks], row: Int, remaining: Marks, count: Int) 
 
   bit = remaining.trailing_zeros()
   clears_lowest(marks[row], remaining)
-  one_bit_more(marks[row], bit)
   counts_within_row(marks, row, bit)
   has_place(marks, row_length * row + bit, row_length * marks.size)
 }
@@ -93,18 +88,6 @@ pub proof fn starts_at(marks: [Marks], count: Int) {
   has_place(marks, start, row_length * marks.size)
   counts_within_row(marks, row, bit)
   prove is_tail(marks[row], from_bit(marks[row], bit)) by bits
-}
-
-proof fn masks_bit(marks: Marks, others: Marks, bit: Int) {
-  require 0 <= bit < 32
-  claim if marks & ~others == 0 and has_bit32(marks, bit) { has_bit32(others, bit) } by bits
-}
-
-proof fn clears_bit(marks: Marks, bit: Int) {
-  require 0 <= bit < 32
-  claim every k in 0..32 {
-    has_bit32(marks & ~(u32(1) <<% bit), k) == (has_bit32(marks, k) and k != bit)
-  } by bits
 }
 
 pub proof fn clears_first_bit(bits: u32) {

@@ -86,7 +86,6 @@ proof fn sets_one_distance(before: [u64], after: [u64], scale: Int, k: Int, dist
   claim distance_at(after, scale, i)
     == if i == k { distance } else { distance_at(before, scale, i) }
 
-  cases scale
   (at, other) = ((k << scale) % 64, (i << scale) % 64)
   shifts_each(before[(k << scale) / 64], distance <<% at, largest_distance(scale), other)
   stays_in_its_field(distance, scale, at, other)

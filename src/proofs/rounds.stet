@@ -62,17 +62,6 @@ spec fn Round.is_settled(self, graph: Graph, box: Int, link: Link) -> Bool {
   }
 }
 
-proof fn takes_answer(graph: Graph, round: Round, probe: Probe, target: u32) {
-  require round.is_ready(), round.is_due(graph, probe), is_answer(graph, round.kept, probe, target)
-
-  spec tried = u32(probe.sample + 1)
-  claim if target == nowhere and tried < round.samples {
-    round.is_due(graph, Probe { ..probe, sample: tried })
-  } else {
-    round.is_settled(graph, probe.box, Link { target, tried })
-  }
-}
-
 // This many of a box's samples, from the probe's on.
 spec fn run_of(probe: Probe, count: Int) -> [Probe] {
   decreases count
@@ -98,9 +87,6 @@ proof fn spreads_in_order(round: Round, pool: [Probe], share: u32, i: Int) {
     == round.spread(pool[..i], share)
       + run_of(pool[i], min(Int(share), round.samples - pool[i].sample))
   claim round.spread(pool[..i + 1], share).is_prefix_of(round.spread(pool, share))
-
-  prove round.spread(pool, share)
-    == round.spread(pool[..i + 1], share) + round.spread(pool[i + 1..], share)
 }
 
 proof fn skips_misses(graph: Graph, round: Round, probe: Probe, targets: [u32], chosen: Int) {
@@ -122,23 +108,6 @@ proof fn skips_misses(graph: Graph, round: Round, probe: Probe, targets: [u32], 
       run_of(probe, targets.size)[sample - probe.sample],
       targets[sample - probe.sample],
     )
-  }
-}
-
-// A box that's removed in a round is in no set that holds itself up, since any such set was kept
-// whole until then.
-proof fn ends_round(graph: Graph, round: Round, state: Links) {
-  require state.has_rows(),
-    state.layout == round.layout,
-    round.is_part(graph, 0, state.words, state.kept)
-  require keeps_supported(graph, round.kept, state.layout.count, round.samples)
-  claim is_between_rounds(graph, state, round.samples)
-
-  prove is_within(state.kept, round.kept)
-  prove every held: List<Marks> {
-    if is_supported(graph, held, state.layout.count, round.samples) { is_within(held, state.kept) }
-  } by {
-    prove is_within(held, round.kept)
   }
 }
 
@@ -168,11 +137,6 @@ proof fn reads_rows(graph: Graph, round: Round, words: [u32], marks: [Marks], fr
     })
 
   links.rows_stand_alone(round.layout, words, from, to)
-  own = words[from * round.layout.row_words..to * round.layout.row_words]
-  prove every box in row_length * from..row_length * to {
-    has_mark(marks[from..to], box - row_length * from) == has_mark(marks, box)
-      and round.layout.link_at(own, box - row_length * from) == round.layout.link_at(words, box)
-  }
 }
 
 // The whole is right just if one part is, and what's before and after it.

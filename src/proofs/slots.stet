@@ -57,13 +57,6 @@ spec fn is_clan(names: [u64], count: Int, group: Group, clan: u64) -> Bool {
     and (clan < names[count - 1] >> family_bits or runs_to(group, count))
 }
 
-proof fn starts_empty(clans: [u64], groups: [Group], names: [u64]) {
-  require clans.size == groups.size,
-    every slot in clans { slot == 0 },
-    every group in groups { group == 0 }
-  claim holds(clans, groups, names, 0)
-}
-
 proof fn passes_over(
   before: [u64],
   clans: [u64],
@@ -81,13 +74,6 @@ proof fn passes_over(
 
   prove clan_in(before[at] | passed_over) == clan_in(before[at])
     and before[at] | passed_over >= passed_over by bits
-  prove every i in 0..clans.size {
-    clan_in(clans[i]) == clan_in(before[i]) and clans[i] >= before[i]
-  }
-
-  prove every number in 0..count { has_clan(clans, groups, names[number] >> family_bits) } by {
-    prove has_clan(before, groups, names[number] >> family_bits)
-  }
 }
 
 // Where a search stops is the only slot that its clan can have.
@@ -134,29 +120,12 @@ proof fn adds_family(
   claim holds(clans, groups, names, count + 1)
 
   has_one_slot(old_clans, old_groups, names, count, clan, at)
-  if old_groups[at] == 0 {
-    starts_group(names, count, clan)
-  } else {
-    prove is_clan(names, count, group, clan)
-  }
 
   adds_member(names, count, group)
-  prove groups[at] != 0 and clan_in(clans[at]) == clan
-  prove is_clan(names, count + 1, groups[at], clan)
   prove every i in 0..groups.size {
     if i != at and groups[i] != 0 { is_clan(names, count + 1, groups[i], clan_in(clans[i])) }
   } by {
     stays_right(names, count, groups[i], clan_in(clans[i]))
-  }
-
-  prove every i in 0..groups.size {
-    if groups[i] != 0 { leads_to(clans, clan_in(clans[i]), i) }
-  } by {
-    prove leads_to(old_clans, clan_in(clans[i]), i)
-  }
-
-  prove every number in 0..count { has_clan(clans, groups, names[number] >> family_bits) } by {
-    prove has_clan(old_clans, old_groups, names[number] >> family_bits)
   }
 }
 
@@ -173,9 +142,6 @@ proof fn ends_search(clans: [u64], groups: [Group], names: [u64], clan: u64, at:
   require holds_all(clans, groups, names), 0 <= at < clans.size
   require leads_to(clans, clan, at), not is_passed(clans[at], clan)
   claim answers(names, names.size, if clan_in(clans[at]) == clan { groups[at] } else { 0 }, clan)
-
-  has_one_slot(clans, groups, names, names.size, clan, at)
-  has_no_members(0)
 }
 
 // Most searches stop at the first slot that they read.
