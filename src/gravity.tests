@@ -95,6 +95,11 @@ test "a long step can't jump over the moon" {
   expect flight.end_of([from, 1.01, 40.0, 0.0]) is not none
 }
 
+test "a path through the moon's center is lost, even in the widest region" {
+  flight = Flight.new(Moon { ..weightless, gm: 1e-12 }, 1e9, 1.0, 3)
+  expect flight.end_of([-2.5e8, -2.5e8, 6.5e8, 6.5e8]) is none
+}
+
 test "a path that stops short of the moon, or heads away from it, isn't lost" {
   flight = Flight.new(weightless, 100.0, 1.0, 1)
   expect flight.end_of([-41.5, 0.0, 40.0, 0.0]) == [-1.5, 0.0, 40.0, 0.0]
