@@ -100,6 +100,38 @@ test "a path through the moon's center is lost, even in the widest region" {
   expect flight.end_of([-2.5e8, -2.5e8, 6.5e8, 6.5e8]) is none
 }
 
+type FewSteps = Int where 1 <= it <= 5
+
+// Without gravity a path is a line, so how near it's aimed says whether it hits. These come from
+// any direction, and from as far as the options allow.
+test "a path is lost just if it's aimed within the moon's radius, from however far" (
+  seed: u64,
+  steps: FewSteps,
+) {
+  var rng = random.new(seed)
+  var pair = [Batch {}; 2], hits: u32 = 0
+  for k in 0..lanes {
+    is_hit = rng.below(2) == 0
+    offset = if is_hit { 0.9999 * rng.float() } else { 1.0001 + rng.float() }
+    (before, after) = (0.9e9.pow(rng.float().sqrt()), 0.9e9.pow(rng.float().sqrt()))
+    angle = tau * rng.float()
+    (cos, sin, speed) = (angle.cos(), angle.sin(), before + after)
+    pair[0].set(k, [
+      -before * cos - offset * sin,
+      -before * sin + offset * cos,
+      speed * cos,
+      speed * sin,
+    ])
+    hits |= u32(is_hit) << k
+  }
+
+  flight = Flight.new(weightless, 1e9, 1.0, steps)
+  var batch = copy pair[0]
+  expect flight.advance(edit batch) == hits
+  fates = flight.advance_pair(edit pair[0], edit pair[1])
+  expect u32.wrap(fates.lost) == hits & ~u32.wrap(fates.doubtful)
+}
+
 test "a path that stops short of the moon, or heads away from it, isn't lost" {
   flight = Flight.new(weightless, 100.0, 1.0, 1)
   expect flight.end_of([-41.5, 0.0, 40.0, 0.0]) == [-1.5, 0.0, 40.0, 0.0]
