@@ -270,7 +270,11 @@ inline fn Flight.drift(self, edit rows: Batch, edit lost: [u64; lanes], time: F6
     outward = x.mul_add(dx, y * dy)
     length_squared = dx.mul_add(dx, dy * dy)
     passed_closest = (outward > 0.0) & (outward < length_squared)
-    crossed_moon = passed_closest & (clearance * length_squared <= outward * outward)
+
+    // This is the line's distance from the center, times its length. Taking that from the squares
+    // above would round the whole moon away, once a path is 1e8 radii out.
+    sideways = x.mul_add(dy, -y * dx)
+    crossed_moon = passed_closest & (sideways * sideways <= length_squared)
     is_outside = (x.abs() > @reach) | (y.abs() > @reach)
     lost[k] = if (clearance <= 0.0) | crossed_moon | is_outside { 1 } else { lost[k] }
     rows.x[k] = x
