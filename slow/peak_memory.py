@@ -7,11 +7,15 @@ import subprocess
 # README.md allows this much for the program itself, on four cores.
 PROGRAM_MB = 10
 
+DEIMOS = "--gm 96200 --radius 6200 --period 30.3h --reach 40000"
+
+# Each has its options, and the limits to try in megabytes.
 SEARCHES = {
-    "Deimos": "--gm 96200 --radius 6200 --period 30.3h --reach 40000",
-    "Phobos": "--gm 711200 --radius 11100 --period 27554s --reach 50000",
-    "Deimos, with wide links": "--gm 96200 --radius 6200 --period 30.3h --reach 40000"
-                               " --samples 4096 --flight 1s",
+    "Deimos": (DEIMOS, (32, 256)),
+    "Phobos": ("--gm 711200 --radius 11100 --period 27554s --reach 50000", (32, 256)),
+    "Deimos, with wide links": (f"{DEIMOS} --samples 4096 --flight 1s", (32, 256)),
+    "A deep search": ("--gm 96200 --radius 21280 --period 30.3h --reach 21330 --flight 75m"
+                      " --speed 1.2 --samples 1024", (4, 8)),
 }
 
 
@@ -25,8 +29,8 @@ def peak_mb(options):
 
 
 os.sched_setaffinity(0, sorted(os.sched_getaffinity(0))[:4])
-for name, options in SEARCHES.items():
-    for limit_mb in (32, 256):
+for name, (options, limits) in SEARCHES.items():
+    for limit_mb in limits:
         for format in ("boxes", "paths"):
             peak = peak_mb(f"{options} --depth 60 --memory {limit_mb}M --format {format}")
             print(f"{name}, {format}, --memory {limit_mb}M: {peak:.0f} MB")

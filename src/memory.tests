@@ -5,7 +5,8 @@ import ./box_table { BoxTable }
 import ./gravity { Flight, Moon }
 import ./key_list { KeyList }
 import ./landing { Model }
-import ./level
+import ./level { Level }
+import ./output
 import ./region { Region }
 import ./search { Plan }
 
@@ -51,4 +52,22 @@ test "the worst case keeps its heap within the estimate" {
   })
 
   expect kept == 2 * survivor_count
+}
+
+// What printing may take, for the rows that it's formatting.
+const printing_bytes = 3 << 20
+
+test "printing a deep search's paths keeps its heap within the estimate" {
+  limit = bytes_to_halve(survivor_count) + printing_bytes
+  rows = tasks.isolated(limits: tasks.Limits { memory: limit }, () => {
+    parents = KeyList.of(49, List.filled_by(survivor_count, i => u64((1 << 49) + i)))
+    var printed: Size = 0
+    output.write_paths(Level.new(still, parents, 1), still.region, piece => {
+      printed += piece.count(byte => byte == '\n')
+    })
+
+    printed
+  })
+
+  expect rows == 2 * survivor_count
 }
