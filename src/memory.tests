@@ -63,7 +63,7 @@ test "printing a deep search's paths keeps its heap within the estimate" {
     parents = KeyList.of(49, List.filled_by(survivor_count, i => u64((1 << 49) + i)))
     var printed: Size = 0
     output.write_paths(Level.new(still, parents, 1), still.region, piece => {
-      printed += piece.count(byte => byte == '\n')
+      printed += rows_in(piece)
     })
 
     printed
@@ -71,3 +71,27 @@ test "printing a deep search's paths keeps its heap within the estimate" {
 
   expect rows == 2 * survivor_count
 }
+
+// The estimate leaves printing out, so it mustn't grow with the boxes or with how fine they are.
+test "printing takes no more than that, in any format and at any depth" {
+  depth = each(20, 28, 36, 44, 48, 52, 56, 60)
+  format = each(output.Format.all)
+  count = survivor_count / 2
+  parents = KeyList.of(depth - 1, List.filled_by(count, i => u64((1 << (depth - 1)) + i)))
+  found = Level.new(still, parents, 1)
+  survivors = found.parents.halves(found.links.kept)
+  rows = tasks.isolated(limits: tasks.Limits { memory: printing_bytes }, () => {
+    var printed: Size = 0
+    match format {
+      :boxes => output.write_boxes(survivors, still.region, piece => { printed += rows_in(piece) })
+      :paths => output.write_paths(found, still.region, piece => { printed += rows_in(piece) })
+      :keys => output.write_keys(survivors, piece => { printed += rows_in(piece) })
+    }
+
+    printed
+  })
+
+  expect rows == 2 * count
+}
+
+fn rows_in(text: [u8]) -> Size { text.count(byte => byte == '\n') }
