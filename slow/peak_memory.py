@@ -9,13 +9,14 @@ PROGRAM_MB = 10
 
 DEIMOS = "--gm 96200 --radius 6200 --period 30.3h --reach 40000"
 
-# Each has its options, and the limits to try in megabytes.
+# Each has its options, and the limits to try in megabytes. A child starts out with the peak of
+# Python itself, which is about 14 MB, so no smaller limit can be judged.
 SEARCHES = {
     "Deimos": (DEIMOS, (32, 256)),
     "Phobos": ("--gm 711200 --radius 11100 --period 27554s --reach 50000", (32, 256)),
     "Deimos, with wide links": (f"{DEIMOS} --samples 4096 --flight 1s", (32, 256)),
     "A deep search": ("--gm 96200 --radius 21280 --period 30.3h --reach 21330 --flight 75m"
-                      " --speed 1.2 --samples 1024", (4, 8)),
+                      " --speed 1.2 --samples 1024", (5, 8)),
 }
 
 

@@ -180,9 +180,12 @@ type Fields {
 // The last byte is the text's size.
 type Field = [u8; field_room]
 
+// --memory doesn't count the fields, so all four axes' are held to a megabyte.
+const most_fields_per_axis = (1 << 20) / (4 * field_room)
+
 fn Fields.new(region: Region, depth: Depth, content: Content, row_count: Size) -> Fields {
   // No axis has more places than x.
-  most_samples = min(row_count / 4, keys.grid_side) / place_count(depth, 0)
+  most_samples = min(row_count / 4, most_fields_per_axis) / place_count(depth, 0)
   samples = min(most_samples, if content is :edges { 1 } else { 16 })
   var fields = Fields { region, depth, content, samples, texts: [[], [], [], []] }
   for axis in 0..4 {
