@@ -250,6 +250,80 @@ test "nor is it where one term does the most" {
   expect compare_with_plain(flight, (at.vy + at.turn * at.x).abs(), starts) == width
 }
 
+// Takes the bound through one stride, from errors that it only just covers, and the plain version
+// through the same steps. The path is on the x axis. Returns false if it's lost on the way.
+fn compare_one_stride(
+  flight: Flight,
+  start: F64,
+  speed: F64,
+  usual_speed: F64,
+  errors: (F64, F64),
+) -> Bool {
+  forecaster = forecaster_for(flight, usual_speed)
+  (rounding, gm, tide) = (0.5.powi(24), forecaster.gm, F64(forecaster.tides[0].xx))
+  var x = start, v = speed, e = errors.0, d = errors.1, strongest = 0.0, rounded_off = 0.0
+  for _ in 0..stride {
+    if x < 1.0 or x > flight.reach * 2.0.sqrt() { return false }
+    pull = gm / x.powi(3)
+    strongest = max(pull, strongest)
+    v += (tide - pull) * x
+    d += (2.0 * gm / (x - tube).powi(3) + tide) * e
+      + rounding * (2.0 * v.abs() + 18.0 * pull * x + 6.0 * tide * x)
+    x += v
+    e += d + rounding * x.abs()
+    rounded_off += rounding * x.abs()
+  }
+
+  // The bound always holds its first errors on top of the real ones.
+  (more_e, more_d) =
+    (F64(forecaster.bound.first_position_error), F64(forecaster.bound.first_velocity_error))
+  var paths = Paths {
+    x: [F32(start); width],
+    y: [0.0; width],
+    vx: [F32(speed); width],
+    vy: [0.0; width],
+  }
+
+  var track = Track {}
+  track.velocity_error[0] = F32(errors.1 + more_d)
+  track.position_error[0] = F32(errors.0 + more_e + lead * (errors.1 + more_d))
+
+  // All that the stride rounds off the position is counted at its start, or else by `more_d`.
+  forecaster.add_rounding(paths, edit track, 0)
+  expect track.covers(errors.0 + more_e + rounded_off - F64(stride) * more_d, errors.1 + more_d)
+
+  forecaster.stretch(edit track, 0, F32(strongest))
+  expect track.covers(e + more_e, d + more_d)
+  true
+}
+
+// The bound's own sums are rounded too, which `slack` allows for.
+fn Track.covers(self, e: F64, d: F64) -> Bool {
+  unrounded = 1.0 + 0.5.powi(20)
+  (ahead, velocity_error) = (F64(@position_error[0]), F64(@velocity_error[0]))
+  e <= unrounded * ahead - lead * velocity_error and d <= unrounded * velocity_error
+}
+
+// Over a whole flight, the room that one term has to spare hides a slip in another.
+test "each stride's bound covers the worst case of its steps" {
+  (gm, turn) = (each(1.001e-12, 1e-4, 0.0156), each(0.0, 0.005, 0.0625))
+  var compared = 0
+  for reach in [1.5, 4.0, 1000.0] {
+    flight = flight_of(8, gm, turn, reach)
+    for x in [1.001, 1.25, 2.0, reach.sqrt(), reach, 1.3 * reach] {
+      for speed in [0.0, 0.001, 0.05, -0.05, 2.0] {
+        for usual_speed in [1.001e-9, 0.001, 0.05, 2.0] {
+          for errors in [(0.0, 0.0), (1e-4, 0.0), (0.0, 1e-4)] {
+            compared += Int(compare_one_stride(flight, x, speed, usual_speed, errors))
+          }
+        }
+      }
+    }
+  }
+
+  expect compared > 500
+}
+
 type Slip = position | velocity | called_lost | called_clear | not_a_number
 
 test "the spot check passes true forecasts, and notices any kind of wrong one" {
