@@ -34,3 +34,7 @@ if [ -w /dev/full ]; then
   test "$code" -eq 1
   grep -q "the output is incomplete" error.txt
 fi
+
+# Nor is output that its reader stopped reading.
+{ "$PROGRAM" $deimos 2> /dev/null || echo $? > code.txt; } | head -n 1 > /dev/null
+test "$(cat code.txt)" -eq 141
