@@ -3,12 +3,22 @@
 ## Open questions about the spec
 - **What is "simple planar gravity"?** The moon is a point mass with a round surface. Given its
   orbital period, the planet's tide and the turning frame are added, as in Hill's problem.
+- **How true does a flight have to be?** The spec doesn't say, so a path is the line through its
+  steps, and the default steps don't depend on the depth. By a finer solver, up to one printed path
+  in 1,000 grazes the moon, by as much as 60 m. Near Deimos, 11% end in another box than `next_key`
+  at depth 28, and 25% at depth 32. Four times the steps makes that 2%. The default could grow with
+  `--depth`, but searches would be slower, and a depth's boxes would depend on the last depth.
+- **Do unstable orbits have to be kept?** No, only what the samples find. With the default 16, the
+  two points where a body can rest beside Deimos or Phobos are gone by depth 26. With 64, Deimos's
+  are still there at depth 28. So "no box lingers" doesn't show that no orbit does. More samples by
+  default, or samples at those points, would keep more, but would change existing output.
 - **Does "halves" mean one axis or all four?** One: each depth halves x, y, vx and vy in turn, so a
   box has two halves, and four depths make the grid twice as fine.
 - **Does the memory limit count the program itself?** No. It counts everything that grows with the
-  number of boxes, so that the same options stop at the same depth on every machine. It counts the
-  worst case, which is about three times what a real moon takes. Counting less would let a search go
-  a depth or two further, but would change where existing commands stop.
+  number of boxes, so that the same options stop at the same depth on every machine. That leaves out
+  up to 3 MB for printing, and about as much for each core. It counts the worst case, which is about
+  three times what a real moon takes. Counting less would let a search go a depth or two further,
+  but would change where existing commands stop.
 - **What are a "packed key" and a "flat hash table"?** Each survivor is one key in a sorted list,
   stored as its distance from a neighbor's. The table has open addressing, and neighbors share a
   slot. If the boxes are too scattered for it to fit the memory limit, the list is searched instead.
@@ -21,7 +31,7 @@
 4. The order of the hash table, and the number of cores, never change what I'm given.
 5. The search stays within my memory limit. When it gets there I have the last complete depth, and
    no part of the next.
-6. A path that hits the moon or leaves the region never counts as lingering.
+6. A path whose steps hit the moon or leave the region never counts as lingering.
 7. A shortcut, such as a forecast, never changes what I'm given.
 
 ## Other rules
@@ -30,6 +40,7 @@
 - Samples are Sobol points, starting at a box's center. `paths` gives the first one that lands in a
   survivor.
 - A box has its lower edges and not its upper ones.
+- The default `--flight` is rounded up to a whole second.
 - `--speed` limits where a flight starts and ends. A path may be faster on the way.
 - If no box survives a depth, the search stops there, says so and exits with 0. That depth is the
   last complete one, so `--last` prints only the header.
