@@ -25,7 +25,8 @@
 - **Is stopping at the memory limit a failure?** No. The command says so, and exits with 0.
 
 ## Rules that must always hold
-1. Every box that I'm given has a sampled path into a box that I'm given at the same depth.
+1. Every box that I'm given has a sampled path into a box that I'm given at the same depth, and that
+   path is flown with that depth's steps.
 2. No box is removed while one of its samples still lands in a box that's kept.
 3. Every box lies inside a survivor from the previous depth.
 4. The order of the hash table, and the number of cores, never change what I'm given.
@@ -33,6 +34,11 @@
    no part of the next.
 6. A path whose steps hit the moon or leave the region never counts as lingering.
 7. A shortcut, such as a forecast, never changes what I'm given.
+8. With the default options, at depths 20 to 32 of README.md's Deimos and Phobos searches, a
+   separate, finer solver finds that over nine printed paths in ten end in `next_key`. It finds none
+   that enters the moon or leaves the region by more than a tenth of a box's width in x.
+9. A depth's boxes and paths are the same however deep I asked to go, and whether or not the memory
+   limit stopped the search later. Every format has the same boxes.
 
 ## Other rules
 - Depth 0 is the whole region. It isn't sampled or printed.

@@ -1,5 +1,7 @@
 #!/usr/bin/env python3
-"""Flies the paths that default searches print again, by the finer solver in finer_solver.c."""
+"""Checks NOTES.md's rule 8, by the finer solver in finer_solver.c. This flies some of the paths at
+each depth, and slow/every_path.py flies them all."""
+import math
 import os
 import pathlib
 import re
@@ -8,6 +10,7 @@ import tempfile
 
 # A moon's gm, radius and period, and the search's reach.
 PHOBOS = (711200, 11100, 27554, 50000)
+DEIMOS = (96200, 6200, 109080, 40000)
 
 
 def fly_again(moon, final_depth, every):
@@ -29,5 +32,20 @@ def fly_again(moon, final_depth, every):
             for depth, flown, arrived, trespass in map(str.split, totals.splitlines())}
 
 
-flown, arrived, _ = fly_again(PHOBOS, 32, every=1000)[32]
-assert arrived > 0.9 * flown, f"{arrived} of {flown} paths end in next_key"
+def check(moon, final_depth, every):
+    totals, reach = fly_again(moon, final_depth, every), moon[3]
+    faults = []
+    for depth in range(20, final_depth + 1):
+        flown, arrived, trespass = totals[depth]
+        width = 2 * reach / 2 ** math.ceil(depth / 4)
+        print(f"depth {depth}: {arrived / flown:.1%} of {flown} paths end in next_key, and the worst "
+              f"trespass is {trespass:.1f} m, where a box is {width:.0f} m wide")
+        if not (10 * arrived > 9 * flown and trespass <= width / 10):
+            faults.append(depth)
+
+    assert not faults, f"the paths aren't true at depths {faults}"
+
+
+if __name__ == "__main__":
+    check(PHOBOS, 32, every=25)
+    check(DEIMOS, 29, every=25)
