@@ -3,11 +3,6 @@
 ## Open questions about the spec
 - **What is "simple planar gravity"?** The moon is a point mass with a round surface. Given its
   orbital period, the planet's tide and the turning frame are added, as in Hill's problem.
-- **How true does a flight have to be?** The spec doesn't say, so a path is the line through its
-  steps, and the default steps don't depend on the depth. By a finer solver, up to one printed path
-  in 1,000 grazes the moon, by as much as 60 m. Near Deimos, 11% end in another box than `next_key`
-  at depth 28, and 25% at depth 32. Four times the steps makes that 2%. The default could grow with
-  `--depth`, but searches would be slower, and a depth's boxes would depend on the last depth.
 - **Do unstable orbits have to be kept?** No, only what the samples find. With the default 16, the
   two points where a body can rest beside Deimos or Phobos are gone by depth 26. With 64, Deimos's
   are still there at depth 28. So "no box lingers" doesn't show that no orbit does. More samples by
@@ -46,6 +41,7 @@
 - Samples are Sobol points, starting at a box's center. `paths` gives the first one that lands in a
   survivor.
 - A box has its lower edges and not its upper ones.
+- The steps' `from depth` line is printed for a depth that keeps no box too.
 - The default `--flight` is rounded up to a whole second.
 - `--speed` limits where a flight starts and ends. A path may be faster on the way.
 - If no box survives a depth, the search stops there, says so and exits with 0. That depth is the

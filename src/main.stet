@@ -9,11 +9,11 @@ import ./search { Plan, Summary }
 
 fn print_search(plan: Plan, format: Format, is_last_only: Bool) {
   print(format.header)
-  region = plan.model.region
+  region = plan.region
   if format is :paths {
     search.run_with_paths(plan, (level, summary) => {
       if not is_last_only or summary.ending is not none { output.write_paths(level, region, print) }
-      print_progress(summary)
+      print_progress(plan, summary)
     })
   } else {
     search.run_with_keys(plan, (survivors, summary) => {
@@ -25,15 +25,20 @@ fn print_search(plan: Plan, format: Format, is_last_only: Bool) {
         }
       }
 
-      print_progress(summary)
+      print_progress(plan, summary)
     })
   }
 }
 
 fn print(bytes: [u8]) { io.with_stdout(add => add(bytes)) }
 
-fn print_progress(summary: Summary) {
+fn print_progress(plan: Plan, summary: Summary) {
   Summary { depth, kept, halves, ending } = summary
+  steps = plan.steps.at(depth)
+  if steps != plan.steps.at(depth - 1) {
+    io.print_error("from depth {depth}, flights take {steps} steps")
+  }
+
   io.print_error("depth {depth}: kept {kept} of {halves} boxes")
   match ending {
     some(:nothing_left) => io.print_error("stopped: no box lingers")

@@ -11,9 +11,11 @@ import ./region { Region }
 import ./search { Plan }
 
 // There's no gravity, and the flight is so short that each box's center stays in it.
+const weightless = Moon { gm: 0.0, radius: 1.0, turn_rate: 0.0 }
+
 const still = Model {
   region: Region { reach: 1e6, speed: 2.0 },
-  flight: Flight.new(Moon { gm: 0.0, radius: 1.0, turn_rate: 0.0 }, 1e6, 0.001, 1),
+  flight: Flight.new(weightless, 1e6, 0.001, 1),
 }
 
 const survivor_count = 1 << 17
@@ -22,7 +24,16 @@ const survivor_count = 1 << 17
 const scratch_bytes = 1 << 19
 
 test "a search whose boxes all survive keeps its heap within the limit" {
-  plan = Plan { model: still, final_depth: 60, samples: 1, memory: bytes_to_halve(survivor_count) }
+  plan = Plan {
+    moon: weightless,
+    region: still.region,
+    flight_seconds: 0.001,
+    steps: :fixed(1),
+    final_depth: 60,
+    samples: 1,
+    memory: bytes_to_halve(survivor_count),
+  }
+
   wants_paths = each(false, true)
   most_kept = tasks.isolated(limits: tasks.Limits { memory: plan.memory }, () => {
     var kept: Size = 0

@@ -2,26 +2,27 @@
 import cli
 import math { tau }
 import settings
-import ./gravity { Flight, Moon }
-import ./landing { Model }
+import ./gravity { Moon }
 import ./output { Format }
 import ./region { Region }
 import ./search { FinalDepth, Memory, Plan, Samples }
+import ./steps { Count, Steps }
 
 // Within this range, and with a reach of at most a billion radii, no number in a flight overflows.
 type Amount = F64 where 1e-12 <= it <= 1e24, "has to be from 1e-12 to 1e24"
 type Span = Duration where it > 0s, "has to be more than 0"
-type Steps = Int where it >= 1
 
 // Maps where trajectories may linger near a small moon.
 pub data Options {
-  gm: Amount,               // the moon's gravitational parameter, in m^3/s^2
-  radius: Amount,           // the moon's radius, in m
-  period: Span?,            // the moon's orbital period, which adds its planet's tide
-  reach: Amount,            // paths have to keep x and y within this many m of 0
-  speed: Amount?,           // the largest vx and vy, in m/s (default: about escape speed)
-  flight: Span?,            // how long a sample is flown (default: a quarter orbit at --reach)
-  steps: Steps?,            // steps in a flight (default: enough to skim the surface)
+  gm: Amount,      // the moon's gravitational parameter, in m^3/s^2
+  radius: Amount,  // the moon's radius, in m
+  period: Span?,   // the moon's orbital period, which adds its planet's tide
+  reach: Amount,   // paths have to keep x and y within this many m of 0
+  speed: Amount?,  // the largest vx and vy, in m/s (default: about escape speed)
+  flight: Span?,   // how long a sample is flown (default: a quarter orbit at --reach)
+  // steps in a flight, at every depth (default: enough to skim the surface, and doubled at depths
+  // 21, 29, 37, 45 and 53)
+  steps: Count?,
   samples: Samples = 16,    // sample points in a small box; large ones get more
   depth: FinalDepth = 20,   // how many times to halve the boxes
   memory: Text = "1G",      // the most memory for boxes, from 4K to 64G
@@ -46,17 +47,17 @@ pub table Mistake | message: LogLine {
 pub fn Options.plan(self) -> Plan {
   bytes = settings.SizeBase.binary.parse_size(@memory) else fail Mistake.bad_memory
   Plan {
-    model: Model {
-      region: Region { reach: @reach, speed: @top_speed() },
-      flight: Flight.new(@moon(), @reach, @flight_seconds(), @step_count()),
-    },
+    moon: @moon(),
+    region: Region { reach: @reach, speed: @top_speed() },
+    flight_seconds: @flight_seconds(),
+    steps: if @steps is some(count) { :fixed(count) } else { :growing(@step_count()) },
     final_depth: @depth,
     samples: @samples,
     memory: Memory.of(bytes) else fail Mistake.bad_memory,
   }
 }
 
-// Gives the values that may have been chosen by default, so that a run can be repeated.
+// Gives the values that may have been chosen by default, as they are at the first depths.
 pub fn Options.describe(self) -> Text {
   "speeds up to {@top_speed()} m/s, flights of {@flight_seconds()} s in {@step_count()} steps"
 }
@@ -81,8 +82,8 @@ fn Options.flight_seconds(self) -> F64 {
   (tau / orbit_rate / 4.0).ceil()
 }
 
-// By default, a path at escape speed moves an eighth of the moon's radius in a step, and the frame
-// turns by under 2 degrees.
+// This is the count for the first depths. By default, a path at escape speed moves an eighth of the
+// moon's radius in a step, and the frame turns by under 2 degrees.
 fn Options.step_count(self) -> Int {
   if @steps is some(steps) { return steps }
   steps_per_second = max(8.0 * @escape_speed() / @radius, 32.0 * @moon().turn_rate)

@@ -1,11 +1,15 @@
 // Goes down one depth at a time, until it's deep enough, nothing is left or memory runs out.
 import parallel
 import ./box_table { BoxTable }
+import ./gravity { Flight, Moon }
 import ./key_list { KeyList }
 import ./keys { Depth }
 import ./landing { Model }
 import ./level { Level, link_halves }
+import ./links { Links }
 import ./memory { bytes_to_halve }
+import ./region { Region }
+import ./steps { Steps }
 
 pub type FinalDepth = Int where 1 <= it <= keys.max_depth
 pub type Samples = Int where 1 <= it <= 4096
@@ -13,7 +17,22 @@ pub type Samples = Int where 1 <= it <= 4096
 // The least is room for depth 1. The most is as much as boxes with 32-bit numbers can fill.
 pub type Memory = Int where 4096 <= it <= 64 << 30
 
-pub data Plan { model: Model, final_depth: FinalDepth, samples: Samples, memory: Memory }
+pub data Plan {
+  moon: Moon,
+  region: Region,
+  flight_seconds: F64,
+  steps: Steps,
+  final_depth: FinalDepth,
+  samples: Samples,
+  memory: Memory,
+}
+
+fn Plan.model_at(self, depth: Depth) -> Model {
+  Model {
+    region: @region,
+    flight: Flight.new(@moon, @region.reach, @flight_seconds, @steps.at(depth)),
+  }
+}
 
 pub type Ending = deep_enough | nothing_left | memory_limit(bytes_needed: Int)
 
@@ -33,12 +52,23 @@ pub fn run_with_paths<E>(plan: Plan, report: fn(Level, Summary) fails E) {
       }
   }
 
+  // Each depth is flown with its own steps.
+  claim before Level.new(model, parents, _) {
+    model.flight.steps == plan.steps.at(parents.depth + 1)
+  }
+
   var parents = KeyList.of(0, [keys.whole_region])
   for depth in 1..=plan.final_depth {
     // No depth is begun unless all of it fits.
     invariant bytes_to_halve(parents.size) <= plan.memory
+    invariant parents.depth == depth - 1
+    invariant if last report_paths(earlier, _, _) returned _ {
+      parents.boxes == earlier.kept_boxes() and parents.depth == earlier.depth()
+    } else {
+      parents.boxes == [keys.whole_region] and depth == 1
+    }
 
-    level = Level.new(plan.model, parents, samples_at(depth, plan.samples))
+    level = Level.new(plan.model_at(depth), parents, samples_at(depth, plan.samples))
     summary = summarize(plan, depth, level.links.kept_count(), level.half_count())
     report_paths(level, summary, report)
     if summary.ending is not none { return }
@@ -78,8 +108,7 @@ pub fn run_with_keys<E>(plan: Plan, report: nonblocking fn(KeyList, Summary) fai
 
     (_, kept) = parallel.both_complete(
       () => if last is some(summary) { reports.send(survivors, summary, report) },
-      () => link_halves(plan.model, BoxTable.new(survivors), samples_at(depth, plan.samples))
-        .into_kept(),
+      () => link_next_depth(plan, survivors).into_kept(),
     )
 
     half_count = 2 * survivors.size
@@ -88,6 +117,16 @@ pub fn run_with_keys<E>(plan: Plan, report: nonblocking fn(KeyList, Summary) fai
     if summary.ending is not none { return reports.send(survivors, summary, report) }
     last = summary
   }
+}
+
+fn link_next_depth(plan: Plan, survivors: KeyList) -> Links {
+  // Each depth is flown with its own steps.
+  claim before link_halves(model, parents, _) {
+    model.flight.steps == plan.steps.at(parents.keys.depth + 1)
+  }
+
+  depth = survivors.depth + 1
+  link_halves(plan.model_at(depth), BoxTable.new(survivors), samples_at(depth, plan.samples))
 }
 
 // A claim can't look back at calls that are made beside other work. So this remembers the latest

@@ -1,16 +1,13 @@
 import math { tau }
-import ./gravity { Flight, Moon }
 import ./keys { BoxKey }
-import ./links
-import ./region { Region }
 
 const deimos = Moon { gm: 96_200.0, radius: 6200.0, turn_rate: tau / 109_075.0 }
 
 const rough = Plan {
-  model: Model {
-    region: Region { reach: 30_000.0, speed: 6.0 },
-    flight: Flight.new(deimos, 30_000.0, 2500.0, 2),
-  },
+  moon: deimos,
+  region: Region { reach: 30_000.0, speed: 6.0 },
+  flight_seconds: 2500.0,
+  steps: :fixed(2),
   final_depth: 7,
   samples: 1,
   memory: 1 << 20,
@@ -59,12 +56,8 @@ test "at the memory limit it ends with a complete depth, and one more byte goes 
 }
 
 test "it stops when nothing is left" {
-  inside_moon = Model {
-    region: Region { reach: 1000.0, speed: 6.0 },
-    flight: Flight.new(deimos, 1000.0, 2500.0, 1),
-  }
-
-  expect reports_of(Plan { ..rough, model: inside_moon })
+  inside_moon = Region { reach: 1000.0, speed: 6.0 }
+  expect reports_of(Plan { ..rough, region: inside_moon, steps: :fixed(1) })
     == [Report { depth: 1, survivors: [], ending: :nothing_left }]
 }
 

@@ -13,7 +13,7 @@ TURN_RATE = math.tau / PERIOD
 
 
 def search(radius, reach, depth, options, stride):
-    """Returns the top speed, the flight's seconds and steps, and some rows of the last depth."""
+    """Returns the top speed, the flight's seconds, and the last depth's steps and some of its rows."""
     command = (f"--gm {GM} --period {PERIOD}s --radius {radius} --reach {reach} --depth {depth} "
                f"--last --format paths {options}")
     program = subprocess.Popen([os.environ["PROGRAM"], *command.split()],
@@ -21,8 +21,15 @@ def search(radius, reach, depth, options, stride):
     rows = [line.split(b",") for line in itertools.islice(program.stdout, 1, None, stride)]
     heading = program.stderr.readline().decode()
     assert program.wait() == 0 and len(rows) > 300 and all(int(row[0]) == depth for row in rows)
-    speed, seconds, steps = re.findall(r"[\d.]+", heading)
-    return float(speed), float(seconds), int(steps), rows
+    speed, seconds, first_steps = re.findall(r"[\d.]+", heading)
+
+    # Each change of the steps is told just before its depth's count, and none is told early.
+    steps, changes = int(first_steps), []
+    for start in range(21, depth + 1, 8):
+        steps *= 2
+        changes.append(f"from depth {start}, flights take {steps} steps\ndepth {start}: kept")
+    assert re.findall(r"from depth.*\n.*kept", program.stderr.read().decode()) == changes
+    return float(speed), float(seconds), steps, rows
 
 
 def edges(key, extents):
@@ -96,10 +103,10 @@ def check(radius, reach, depth, options, stride, usual_miss, worst_miss):
 
 
 # A box of Deimos is 625 m wide at this depth.
-check(6200, 40000, 28, "", stride=1500, usual_miss=20, worst_miss=625)
+check(6200, 40000, 28, "", stride=1500, usual_miss=5, worst_miss=200)
 
 # This moon nearly fills its Hill sphere. So little lingers that a search can reach the last depth,
 # where a box is 1.3 m wide.
 for depth, samples, stride in [(50, 256, 200), (60, 128, 1)]:
     options = f"--flight 75m --speed 1.2 --samples {samples}"
-    check(21280, 21330, depth, options, stride, usual_miss=0.02, worst_miss=0.1)
+    check(21280, 21330, depth, options, stride, usual_miss=0.0002, worst_miss=0.001)

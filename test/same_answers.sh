@@ -13,6 +13,7 @@ check() {
 check "3530889715 9966039" \
   --gm 96200 --radius 6200 --period 30.3h --reach 40000 --samples 3 --depth 20
 check "3199036343 10624964" \
-  --gm 711200 --radius 11100 --period 27554s --reach 50000 --samples 3 --depth 26 --last --format paths
+  --gm 711200 --radius 11100 --period 27554s --reach 50000 --steps 54 --samples 3 --depth 26 \
+  --last --format paths
 check "263704245 2787736" \
   --gm 96200 --radius 6200 --reach 15000 --samples 1 --depth 18 --format paths
