@@ -1,23 +1,7 @@
 # Notes
 
 ## Open questions about the spec
-- **What is "simple planar gravity"?** The moon is a point mass with a round surface. Given its
-  orbital period, the planet's tide and the turning frame are added, as in Hill's problem.
-- **Do unstable orbits have to be kept?** No, only what the samples find. With the default 16, the
-  two points where a body can rest beside Deimos or Phobos are gone by depth 26. With 64, Deimos's
-  are still there at depth 28. So "no box lingers" doesn't show that no orbit does. More samples by
-  default, or samples at those points, would keep more, but would change existing output.
-- **Does "halves" mean one axis or all four?** One: each depth halves x, y, vx and vy in turn, so a
-  box has two halves, and four depths make the grid twice as fine.
-- **Does the memory limit count the program itself?** No. It counts everything that grows with the
-  number of boxes, so that the same options stop at the same depth on every machine. That leaves out
-  up to 3 MB for printing, and about as much for each core. It counts the worst case, which is about
-  three times what a real moon takes. Counting less would let a search go a depth or two further,
-  but would change where existing commands stop.
-- **What are a "packed key" and a "flat hash table"?** Each survivor is one key in a sorted list,
-  stored as its distance from a neighbor's. The table has open addressing, and neighbors share a
-  slot. If the boxes are too scattered for it to fit the memory limit, the list is searched instead.
-- **Is stopping at the memory limit a failure?** No. The command says so, and exits with 0.
+None.
 
 ## Rules that must always hold
 1. Every box that I'm given has a sampled path into a box that I'm given at the same depth, and that
@@ -36,12 +20,18 @@
    limit stopped the search later. Every format has the same boxes.
 
 ## Other rules
+- The moon is a point mass with a round surface.
+- Unstable orbits needn't be kept. Only what the samples find is.
+- `--memory` counts everything that grows with the number of boxes, and not the program itself, so
+  that the same options stop at the same depth on every machine.
+- Each survivor is one key in a sorted list, stored as its distance from a neighbor's. The table has
+  open addressing, and neighbors share a slot. If the boxes are too scattered for it to fit the
+  memory limit, the list is searched instead.
 - Depth 0 is the whole region. It isn't sampled or printed.
 - `--samples` is the number for depth 27 and deeper. It doubles for every two depths before that.
 - Samples are Sobol points, starting at a box's center. `paths` gives the first one that lands in a
   survivor.
 - A box has its lower edges and not its upper ones.
-- The steps' `from depth` line is printed for a depth that keeps no box too.
 - The default `--flight` is rounded up to a whole second.
 - `--speed` limits where a flight starts and ends. A path may be faster on the way.
 - If no box survives a depth, the search stops there, says so and exits with 0. That depth is the

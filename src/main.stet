@@ -41,7 +41,9 @@ fn print_progress(plan: Plan, summary: Summary) {
 
   io.print_error("depth {depth}: kept {kept} of {halves} boxes")
   match ending {
-    some(:nothing_left) => io.print_error("stopped: no box lingers")
+    some(:nothing_left) if plan.samples < search.max_samples =>
+      io.print_error("stopped: no sampled path lingers, but more --samples may find one")
+    some(:nothing_left) => io.print_error("stopped: no sampled path lingers")
     some(:memory_limit(needed)) => io.print_error(
       "stopped at the memory limit: depth {depth} is complete, and depth {depth + 1} needs --memory {needed}"
     )

@@ -48,14 +48,16 @@ test "--last prints only the last complete depth, however the search ends" with 
   })
 }
 
-test "it says when nothing lingers" with scenarios {
+test "it says when no sampled path lingers" with scenarios {
   with_tool(() => {
     // Nothing this slow can stay off the moon.
     result = run_command(
       "--gm 96200 --radius 6200 --reach 7000 --speed 0.1 --flight 1h --steps 4 --samples 1"
     )
     expect result.exit_code == 0 and result.stdout == Format.boxes.header
-    expect result.stderr.ends_with("depth 1: kept 0 of 2 boxes\nstopped: no box lingers\n")
+    expect result.stderr.ends_with(
+      "depth 1: kept 0 of 2 boxes\nstopped: no sampled path lingers, but more --samples may find one\n"
+    )
   })
 }
 

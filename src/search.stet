@@ -11,8 +11,10 @@ import ./memory { bytes_to_halve }
 import ./region { Region }
 import ./steps { Steps }
 
+pub const max_samples = 4096
+
 pub type FinalDepth = Int where 1 <= it <= keys.max_depth
-pub type Samples = Int where 1 <= it <= 4096
+pub type Samples = Int where 1 <= it <= max_samples
 
 // The least is room for depth 1. The most is as much as boxes with 32-bit numbers can fill.
 pub type Memory = Int where 4096 <= it <= 64 << 30
