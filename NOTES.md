@@ -18,6 +18,14 @@ None.
    that enters the moon or leaves the region by more than a tenth of a box's width in x.
 9. A depth's boxes and paths are the same however deep I asked to go, and whether or not the memory
    limit stopped the search later. Every format has the same boxes.
+10. With `--stay`, every start that I'm given is a sample of a kept box, and stays for the whole
+    time. Every such sample is counted, so a longer `--stay` never raises a box's `stayed`.
+11. `--stay` never changes which boxes are kept, or the depth where the search stops.
+12. With `--stay 30d` and otherwise default options, at depths 20 and 24 of README.md's Deimos and
+    Phobos searches, a separate, finer solver finds that over 98 printed starts in 100 really stay.
+
+The rows of `--stay` are starts that are chosen from the kept boxes. Rule 1, and rule 9's "same
+boxes", go on being about the kept boxes. Rules 4, 5, 7 and the rest of 9 cover those rows too.
 
 ## Other rules
 - The moon is a point mass with a round surface.
@@ -34,6 +42,13 @@ None.
 - A box has its lower edges and not its upper ones.
 - The default `--flight` is rounded up to a whole second.
 - `--speed` limits where a flight starts and ends. A path may be faster on the way.
+- `--stay` is rounded up to whole flights, which follow one another with no jump, each in that
+  depth's steps. It's refused with any `--format`, or if it isn't above 0 or is over 1,000,000 flights.
+- A stay is flown from every sample that the search allows a kept box. It may pass through removed
+  boxes, and `--speed` only limits its start.
+- A box's safest start is the one whose `nearest` is greatest before rounding, or the earlier sample
+  in a tie.
+- A `nearest` or `farthest` that's halfway between two numbers of four digits is rounded up.
 - If no box survives a depth, the search stops there, says so and exits with 0. That depth is the
   last complete one, so `--last` prints only the header.
 - `--depth` is at most 60, which is what a key holds. `--memory` is from 4K to 64G, in powers of
