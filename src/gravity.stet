@@ -89,17 +89,38 @@ pub fn Flight.new(moon: Moon, reach: F64, seconds: F64, steps: Int) -> Flight {
 pub simd fn Flight.advance(self, edit batch: Batch) -> u32 {
   simd512.enable()
 
+  @fly(edit batch, (_, _) => {})
+}
+
+// The least and the greatest of each lane's squared distances from the moon's center, in radii.
+pub data Extremes { nearest: Row = [F64.infinity(); lanes], farthest: Row = [0.0; lanes] }
+
+// Does what `advance` does, and widens `extremes` to cover all of each path after its start.
+pub simd fn Flight.advance_measuring(self, edit batch: Batch, edit extremes: Extremes) -> u32 {
+  simd512.enable()
+
+  var found = extremes
+  lost = @fly(edit batch, (rows, time) => found.cover(rows, time))
+  extremes = found
+  lost
+}
+
+// Calls `before_drift` with the start of each straight line, and its time.
+inline fn Flight.fly(self, edit batch: Batch, before_drift: fn(Batch, F64)) -> u32 {
   var rows = batch, lost = [u64(0); lanes]
   rows.scale(1.0 / @length_unit, 1.0 / @speed_unit)
   @drift(edit rows, edit lost, 0.0)  // This only tests the starting points.
+  before_drift(rows, 0.5)
   @drift(edit rows, edit lost, 0.5)
   for step in 1..@steps {
     if step % steps_per_look == 0 and mask_of(lost) == u32.max_value() { break }
     @kick(edit rows)
+    before_drift(rows, 1.0)
     @drift(edit rows, edit lost, 1.0)
   }
 
   @kick(edit rows)
+  before_drift(rows, 0.5)
   @drift(edit rows, edit lost, 0.5)
   rows.scale(@length_unit, @speed_unit)
   batch = rows
@@ -261,23 +282,50 @@ inline fn Flight.kick_lane(self, edit rows: Batch, k: Int, over_r_cubed: F32) {
   rows.vy[k] = @turn_cos.mul_add(vy, (-@turn_sin).mul_add(vx, -minus_ay))
 }
 
+// A straight part of a path, which ends at x and y.
+data Line { x: F64, y: F64, dx: F64, dy: F64 }
+
+inline fn Batch.line(self, k: Int, time: F64) -> Line {
+  (dx, dy) = (@vx[k] * time, @vy[k] * time)
+  Line { x: @x[k] + dx, y: @y[k] + dy, dx, dy }
+}
+
+inline fn Line.end_squared(self) -> F64 { @x.mul_add(@x, @y * @y) }
+inline fn Line.length_squared(self) -> F64 { @dx.mul_add(@dx, @dy * @dy) }
+
+// Whether it's nearest to the center somewhere between its ends.
+inline fn Line.passes_closest(self) -> Bool {
+  outward = @x.mul_add(@dx, @y * @dy)
+  (outward > 0.0) & (outward < @length_squared())
+}
+
+// This is the line's distance from the center, times its length, and squared. Taking that from the
+// other squares would round the whole moon away, once a path is 1e8 radii out.
+inline fn Line.sideways_squared(self) -> F64 {
+  sideways = @x.mul_add(@dy, -@y * @dx)
+  sideways * sideways
+}
+
 // Moves in a straight line. The whole line is tested, so a fast path can't jump over the moon.
 inline fn Flight.drift(self, edit rows: Batch, edit lost: [u64; lanes], time: F64) {
   for k in 0..lanes {
-    (dx, dy) = (rows.vx[k] * time, rows.vy[k] * time)
-    (x, y) = (rows.x[k] + dx, rows.y[k] + dy)
-    clearance = x.mul_add(x, y * y) - 1.0
-    outward = x.mul_add(dx, y * dy)
-    length_squared = dx.mul_add(dx, dy * dy)
-    passed_closest = (outward > 0.0) & (outward < length_squared)
-
-    // This is the line's distance from the center, times its length. Taking that from the squares
-    // above would round the whole moon away, once a path is 1e8 radii out.
-    sideways = x.mul_add(dy, -y * dx)
-    crossed_moon = passed_closest & (sideways * sideways <= length_squared)
-    is_outside = (x.abs() > @reach) | (y.abs() > @reach)
+    line = rows.line(k, time)
+    clearance = line.end_squared() - 1.0
+    crossed_moon = line.passes_closest() & (line.sideways_squared() <= line.length_squared())
+    is_outside = (line.x.abs() > @reach) | (line.y.abs() > @reach)
     lost[k] = if (clearance <= 0.0) | crossed_moon | is_outside { 1 } else { lost[k] }
-    rows.x[k] = x
-    rows.y[k] = y
+    rows.x[k] = line.x
+    rows.y[k] = line.y
+  }
+}
+
+// A line's start is the end of the one before, and its farthest point is always an end.
+inline fn Extremes.cover(edit self, rows: Batch, time: F64) {
+  for k in 0..lanes {
+    line = rows.line(k, time)
+    (end, closest) = (line.end_squared(), line.sideways_squared() / line.length_squared())
+    nearest = if line.passes_closest() { closest } else { end }
+    @nearest[k] = if nearest < @nearest[k] { nearest } else { @nearest[k] }
+    @farthest[k] = if end > @farthest[k] { end } else { @farthest[k] }
   }
 }

@@ -190,3 +190,50 @@ test "a path is only doubtful if it comes near the moon or the edge" {
   fates = Flight.new(weightless, 100.0, 1.0, 1).advance_pair(edit first, edit second)
   expect fates == Fates { doubtful: 0x1_0000_0001, lost: ~u64(0x1_0000_0003) }
 }
+
+// Returns the least and the greatest distance after the start, in meters.
+fn Flight.extremes_of(self, start: State) -> (F64, F64) {
+  var batch = Batch {}, found = Extremes {}
+  batch.set(0, start)
+  expect @advance_measuring(edit batch, edit found) & 1 == 0
+  (found.nearest[0].sqrt() * @length_unit, found.farthest[0].sqrt() * @length_unit)
+}
+
+test "a line is measured between its steps, and at its end" {
+  flight = Flight.new(weightless, 100.0, 1.0, each(1, 2, 4))
+  expect flight.extremes_of([-4.0, 3.0, 8.0, 0.0]) == (3.0, 5.0)
+  expect flight.extremes_of([-3.0, 5.0, 15.0, 0.0]) == (5.0, 13.0)
+  expect flight.extremes_of([-12.0, 3.0, 8.0, 0.0]).0 == 5.0
+  expect flight.extremes_of([3.0, 4.0, 0.0, 0.0]) == (5.0, 5.0)
+}
+
+test "an ellipse is measured from Kepler's periapsis to his apoapsis" {
+  (axis, eccentricity) = (15_000.0, 0.4)
+  (r, pace) = (axis * (1.0 - eccentricity.powi(2)), (lone.gm / axis).sqrt())
+  speed = (lone.gm / r).sqrt()
+  flight = Flight.new(lone, 40_000.0, tau * axis / pace, 1000)
+  (nearest, farthest) = flight.extremes_of([r, 0.0, eccentricity * speed, speed])
+  expect nearest.is_near(9000.0, 1.0) and farthest.is_near(21_000.0, 1.0)
+}
+
+test "measuring a flight changes nothing, and finds no path that's kept inside the moon" (
+  seed: u64,
+  steps: StepCount,
+) {
+  var rng = random.new(seed), batch = Batch {}, found = Extremes {}
+  flight = Flight.new(deimos, 20_000.0, 10_000.0 * rng.float() + 1.0, steps)
+  for k in 0..lanes {
+    var start = [20_000.0, 20_000.0, 4.0, 4.0]
+    for edit value in start { value *= 2.0 * rng.float() - 1.0 }
+    batch.set(k, start)
+  }
+
+  var plain = copy batch
+  lost = flight.advance_measuring(edit batch, edit found)
+  expect lost == flight.advance(edit plain)
+  for k in 0..lanes {
+    if (lost >> k) & 1 == 0 {
+      expect batch.get(k) == plain.get(k) and 1.0 < found.nearest[k] <= found.farthest[k]
+    }
+  }
+}
