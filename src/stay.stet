@@ -1,0 +1,128 @@
+// Flies every sample of the kept boxes for a whole mission, and finds each box's safest start.
+//
+// A depth's samples are numbered in order of box, and shared out in jobs. So a job may have many
+// small boxes, or a part of a large one.
+import parallel
+import ./gravity { Batch, Extremes, Flight, State, lanes }
+import ./key_list { KeyList }
+import ./keys { BoxKey, Depth }
+import ./landing { Model }
+import ./sobol
+
+pub const max_flights = 1_000_000
+
+pub type Flights = Int where 1 <= it <= max_flights
+
+// --memory doesn't count the paths that are being flown, or the tallies that wait to be reported.
+// These hold them to a fixed size.
+const samples_per_job = 2048
+const boxes_per_job = 128
+const jobs_at_once = 64
+
+// What one depth's boxes are put through.
+pub data Stay { model: Model, samples: Size, flights: Flights } where samples > 0
+
+// A sample that stays. Its distances are from the moon's center, in meters.
+pub data Start { sample: sobol.Number, nearest: F64, farthest: F64 }
+
+// How many of a box's samples stay, and the safest of them.
+pub data Tally { key: BoxKey, stayed: Size, safest: Start }
+
+// Passes on a tally for each box that has a sample that stays, a few at a time and in order of key.
+pub fn Stay.tally<E>(self, survivors: KeyList, report: nonblocking fn([Tally]) fails E) {
+  count = survivors.size * @samples
+  job_size = min(samples_per_job, boxes_per_job * @samples)
+  var tallies = List<Tally>()
+  for start in 0..count by jobs_at_once * job_size {
+    end = min(start + jobs_at_once * job_size, count)
+    parts = parallel.filled_by((end - start).ceil_div(job_size), job => {
+      first = start + job * job_size
+      @tally_part(survivors, first, min(first + job_size, end))
+    })
+
+    for part in parts {
+      for tally in part { add(edit tallies, tally) }
+    }
+
+    // The last of these boxes may have more samples to come.
+    complete = if end < count and not tallies.is_empty() { tallies.size - 1 } else { tallies.size }
+    report(tallies[..complete])
+    tallies.remove_range(0, complete)
+  }
+}
+
+// `later` is from later samples than all of the others.
+fn add(edit tallies: List<Tally>, later: Tally) {
+  if edit tallies.last() is some(earlier) and earlier.key == later.key {
+    earlier.stayed += later.stayed
+    if later.safest.nearest > earlier.safest.nearest { earlier.safest = later.safest }
+  } else {
+    tallies.push(later)
+  }
+}
+
+// A sample that hasn't been lost yet. Its distances are as `Extremes` has them.
+data Path {
+  key: BoxKey,
+  sample: sobol.Number,
+  state: State,
+  nearest: F64 = F64.infinity(),
+  farthest: F64 = 0.0,
+}
+
+fn Stay.tally_part(self, survivors: KeyList, first: Size, end: Size) -> List<Tally> {
+  var paths = List.filled_by(end - first, at => {
+    (key, sample) = (survivors.get((first + at) / @samples), (first + at) % @samples)
+    Path { key, sample, state: @model.region.sample(key, survivors.depth, sample) }
+  })
+
+  for _ in 0..@flights {
+    if paths.is_empty() { break }
+    fly_on(@model.flight, edit paths)
+  }
+
+  var tallies = List<Tally>()
+  for path in paths {
+    add(edit tallies, Tally { key: path.key, stayed: 1, safest: @measure(path, survivors.depth) })
+  }
+
+  tallies
+}
+
+// Takes each path through one more flight, and drops those that are lost. So the next flight's
+// batches are full again.
+fn fly_on(flight: Flight, edit paths: List<Path>) {
+  var kept: Size = 0
+  for first in 0..paths.size by lanes {
+    count = min(lanes, paths.size - first)
+
+    // Spare lanes start at the moon's center, and so are lost at once.
+    var batch = Batch {}, extremes = Extremes {}
+    for k, path in paths[first..first + count] {
+      batch.set(k, path.state)
+      (extremes.nearest[k], extremes.farthest[k]) = (path.nearest, path.farthest)
+    }
+
+    lost = flight.advance_measuring(edit batch, edit extremes)
+    for k in 0..count {
+      if (lost >> k) & 1 == 1 { continue }
+      (nearest, farthest) = (extremes.nearest[k], extremes.farthest[k])
+      paths[kept] = Path { ..paths[first + k], state: batch.get(k), nearest, farthest }
+      kept += 1
+    }
+  }
+
+  paths.truncate(kept)
+}
+
+// Many paths are nearest where they start. That's measured in meters, since turning it into radii
+// would round it, and could break a tie between two starts that are equally far out.
+fn Stay.measure(self, path: Path, depth: Depth) -> Start {
+  [x, y, _, _] = @model.region.sample(path.key, depth, path.sample)
+  (at_start, radius) = (x.hypot(y), @model.flight.length_unit)
+  Start {
+    sample: path.sample,
+    nearest: min(at_start, path.nearest.sqrt() * radius),
+    farthest: max(at_start, path.farthest.sqrt() * radius),
+  }
+}
