@@ -6,6 +6,7 @@ import ./level { Level, Survivor }
 import ./links { row_length }
 import ./region { Region }
 import ./sobol
+import ./stay { Stay }
 
 // A few small pieces are formatted at a time, so the text takes little memory however long it is.
 const boxes_per_piece = 16 * row_length
@@ -22,6 +23,8 @@ pub table Format | header: Str {
   paths          | "depth,key,x,y,vx,vy,next_key\n"
   keys           | "depth,key\n"
 }
+
+pub const stays_header = "depth,key,x,y,vx,vy,stayed,tried,nearest,farthest\n"
 
 // Each of these passes its rows to `add` in order of key. They have no header.
 pub fn write_keys<E>(survivors: KeyList, add: nonblocking fn([u8]) fails E) {
@@ -48,6 +51,39 @@ pub fn write_paths<E>(level: Level, region: Region, add: nonblocking fn([u8]) fa
     add,
     (first, edit text) => format_paths(level, first, starts, edit text),
   )
+}
+
+// One depth's samples, those of them that stay, and the boxes that those are in.
+pub data Totals { tried: Size, stayed: Size = 0, boxes: Size = 0 }
+
+// Flying takes far longer than formatting, so these rows are formatted plainly.
+pub fn write_stays<E>(survivors: KeyList, stay: Stay, add: nonblocking fn([u8]) fails E) -> Totals {
+  depth = survivors.depth
+  var totals = Totals { tried: survivors.size * stay.samples }
+  stay.tally(survivors, tallies => {
+    for piece in tallies.chunks(boxes_per_piece) {
+      var text = ""
+      for tally in piece {
+        [x, y, vx, vy] = stay.model.region.sample(tally.key, depth, tally.safest.sample)
+        text.add("{depth},{tally.key},{x},{y},{vx},{vy},{tally.stayed},{stay.samples},")
+        text.add("{to_four_digits(tally.safest.nearest)},{to_four_digits(tally.safest.farthest)}\n")
+        totals.stayed += tally.stayed
+      }
+
+      totals.boxes += piece.size
+      add(text)
+    }
+  })
+
+  totals
+}
+
+// This rounds the decimal digits, since scaling by a power of ten would itself be rounded.
+fn to_four_digits(distance: F64) -> F64 {
+  (digits, exponent) = distance.decimal_digits() else panic("a distance isn't finite")
+  var unit = 1, dropped = 0
+  while digits / unit >= 10_000 { (unit, dropped) = (10 * unit, dropped + 1) }
+  F64.from_decimal((digits + unit / 2) / unit, exponent + dropped)
 }
 
 // `format` fills a piece, starting from the box that it's given, and returns how many bytes it

@@ -96,3 +96,30 @@ test "numbers of every length" {
   end = put_number(edit text, 0, number)
   expect text[..end] == "{number}".bytes
 }
+
+test "a stay's rows and totals leave out the boxes where nothing stays" {
+  // Only the last box's center is still in the region after 600 s.
+  flight = Flight.new(Moon { gm: 0.0, radius: 1.0, turn_rate: 0.0 }, 1024.0, 300.0, 1)
+  stay = Stay { model: Model { ..still, flight }, samples: 1, flights: 2 }
+  var bytes = List<u8>()
+  totals = write_stays(KeyList.of(5, [0b10_0000, 0b11_1001]), stay, piece => bytes.extend(piece))
+  expect bytes.utf8_lossy() == "5,57,768,512,-1,-1,1,1,189.7,923\n"
+  expect totals == Totals { tried: 2, stayed: 1, boxes: 1 }
+}
+
+test "distances are rounded to the nearest four digits, at any scale" {
+  (distance, text) = each(
+    (23_644.9, "23640"),
+    (87.005_1, "87.01"),
+    (291.96, "292"),
+    (7.0, "7"),
+    (9999.4, "9999"),
+    (9999.6, "10000"),
+    (10_004.999_999_999_998, "10000"),
+    (16_865.0, "16870"),
+    (1.234_51e-12, "{1.235e-12}"),
+    (1.414_213_562_373_095e24, "{1.414e24}"),
+  )
+
+  expect "{to_four_digits(distance)}" == text
+}
