@@ -1,11 +1,13 @@
 // linger --gm GM --radius METERS --reach METERS [OPTIONS]
 //
-// Prints the boxes that survive at each depth on standard output, and progress on standard error.
+// Prints the boxes that survive at each depth on standard output, or with --stay the starts in them
+// that last. Progress goes to standard error.
 import cli
 import io
 import ./options { Options }
-import ./output { Format }
+import ./output { Format, Totals }
 import ./search { Plan, Summary }
+import ./stay { Flights }
 
 fn print_search(plan: Plan, format: Format, is_last_only: Bool) {
   print(format.header)
@@ -30,9 +32,22 @@ fn print_search(plan: Plan, format: Format, is_last_only: Bool) {
   }
 }
 
+fn print_stays(plan: Plan, flights: Flights, is_last_only: Bool) {
+  io.print_error("stays of {flights} flights")
+  print(output.stays_header)
+  search.run_with_keys(plan, (survivors, summary) => {
+    var totals: Totals? = none
+    if not is_last_only or summary.ending is not none {
+      totals = output.write_stays(survivors, plan.stay_at(summary.depth, flights), print)
+    }
+
+    print_progress(plan, summary, totals)
+  })
+}
+
 fn print(bytes: [u8]) { io.with_stdout(add => add(bytes)) }
 
-fn print_progress(plan: Plan, summary: Summary) {
+fn print_progress(plan: Plan, summary: Summary, stays: Totals? = none) {
   Summary { depth, kept, halves, ending } = summary
   steps = plan.steps.at(depth)
   if steps != plan.steps.at(depth - 1) {
@@ -40,6 +55,10 @@ fn print_progress(plan: Plan, summary: Summary) {
   }
 
   io.print_error("depth {depth}: kept {kept} of {halves} boxes")
+  if stays is some(Totals { tried, stayed, boxes }) {
+    io.print_error("depth {depth}: {stayed} of {tried} samples stay, in {boxes} boxes")
+  }
+
   match ending {
     some(:nothing_left) if plan.samples < search.max_samples =>
       io.print_error("stopped: no sampled path lingers, but more --samples may find one")
@@ -53,12 +72,21 @@ fn print_progress(plan: Plan, summary: Summary) {
 
 fn main() -> u8 {
   options = cli.read<Options>("linger") catch e { return cli.report(e) }
-  (plan, description) = (options.plan(), options.describe()) catch mistake {
+  (plan, description, stay_flights) = (
+    options.plan(),
+    options.describe(),
+    options.stay_flights(),
+  ) catch mistake {
     return cli.report(cli.invalid("linger", mistake.message))
   }
 
   io.print_error(description)
-  print_search(plan, options.format, options.last) catch e {
+  {
+    match stay_flights {
+      some(flights) => print_stays(plan, flights, options.last)
+      none => print_search(plan, options.format else :boxes, options.last)
+    }
+  } catch e {
     return io.report(1, "linger: the output is incomplete: {e}")
   }
 

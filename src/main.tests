@@ -61,19 +61,59 @@ test "it says when no sampled path lingers" with scenarios {
   })
 }
 
-table BadLine  | arguments: Text                | complaint: Str {
-  no_moon      | "--reach 5 --radius 1"         | "--gm is needed"
-  negative     | "--gm -1 --radius 1 --reach 5" | "--gm: has to be from 1e-12 to 1e24"
-  still        | "{moon} --speed 0"             | "--speed: has to be from 1e-12 to 1e24"
-  not_a_number | "{moon} --speed nan"           | "--speed has to be a number"
-  inside_moon  | "--gm 1 --radius 5 --reach 5"  | "--reach has to be above --radius"
-  no_period    | "{moon} --period 0s"           | "--period: has to be more than 0"
-  no_steps     | "{moon} --steps 0"             | "--steps must be at least 1"
-  no_samples   | "{moon} --samples 0"           | "--samples must be 1 to 4096"
-  too_deep     | "{moon} --depth 61"            | "--depth must be 1 to 60"
-  tiny_memory  | "{moon} --memory 4095"         | "--memory has to be a size from 4K to 64G"
-  huge_memory  | "{moon} --memory 65G"          | "--memory has to be a size from 4K to 64G"
-  odd_memory   | "{moon} --memory lots"         | "--memory has to be a size from 4K to 64G"
+test "with --stay it prints starts, and counts them just after each depth's boxes" with scenarios {
+  with_tool(() => {
+    options = "--gm 96200 --radius 6200 --reach 12000 --speed 3 --samples 1 --flight 300ms"
+    expect run_command("{options} --depth 1 --stay 2100ms") == CommandResult {
+      stdout: """
+        depth,key,x,y,vx,vy,stayed,tried,nearest,farthest
+        1,2,-11953.125,11906.25,1.6171875,0.4453125,6471,8192,16870,16870
+        1,3,11953.125,-11906.25,-1.1484375,0.3046875,6470,8192,16870,16870
+
+        """,
+      stderr: """
+        speeds up to 3 m/s, flights of 0.3 s in 1 steps
+        stays of 7 flights
+        depth 1: kept 2 of 2 boxes
+        depth 1: 12941 of 16384 samples stay, in 2 boxes
+
+        """,
+    }
+  })
+}
+
+test "a depth that keeps no box still counts its stays, before it says why it stops"
+    with scenarios {
+  with_tool(() => {
+    result = run_command(
+      "--gm 96200 --radius 6200 --reach 7000 --speed 0.1 --flight 1h --steps 4 --samples 1 --stay 2h --last"
+    )
+    expect result.exit_code == 0 and result.stdout == output.stays_header
+    expect result.stderr.contains(
+      "depth 1: kept 0 of 2 boxes\ndepth 1: 0 of 0 samples stay, in 0 boxes\nstopped: no sampled"
+    )
+  })
+}
+
+table BadLine  | arguments: Text                                | complaint: Str {
+  no_moon      | "--reach 5 --radius 1"                         | "--gm is needed"
+  negative     | "--gm -1 --radius 1 --reach 5"                 | "--gm: has to be from 1e-12 to 1e24"
+  still        | "{moon} --speed 0"                             | "--speed: has to be from 1e-12 to 1e24"
+  not_a_number | "{moon} --speed nan"                           | "--speed has to be a number"
+  inside_moon  | "--gm 1 --radius 5 --reach 5"                  | "--reach has to be above --radius"
+  no_period    | "{moon} --period 0s"                           | "--period: has to be more than 0"
+  no_steps     | "{moon} --steps 0"                             | "--steps must be at least 1"
+  no_samples   | "{moon} --samples 0"                           | "--samples must be 1 to 4096"
+  too_deep     | "{moon} --depth 61"                            | "--depth must be 1 to 60"
+  tiny_memory  | "{moon} --memory 4095"                         | "--memory has to be a size from 4K to 64G"
+  huge_memory  | "{moon} --memory 65G"                          | "--memory has to be a size from 4K to 64G"
+  odd_memory   | "{moon} --memory lots"                         | "--memory has to be a size from 4K to 64G"
+  no_stay      | "{moon} --stay 0s"                             | "--stay: has to be more than 0"
+  past_stay    | "{moon} --stay -1d"                            | "--stay has to be a length of time"
+  long_stay    | "{moon} --flight 1s --depth 1 --stay 1000001s" | "--stay has to be at most 1000000 flights"
+  stay_boxes   | "{moon} --stay 1d --format boxes"              | "--stay can't be used with --format"
+  stay_paths   | "{moon} --format paths --stay 1d"              | "--stay can't be used with --format"
+  stay_keys    | "{moon} --format keys --stay 1d"               | "--stay can't be used with --format"
 }
 
 test "a bad command line is refused with its reason" with scenarios {

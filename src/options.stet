@@ -6,6 +6,7 @@ import ./gravity { Moon }
 import ./output { Format }
 import ./region { Region }
 import ./search { FinalDepth, Memory, Plan, Samples }
+import ./stay { Flights }
 import ./steps { Count, Steps }
 
 // Within this range, and with a reach of at most a billion radii, no number in a flight overflows.
@@ -23,11 +24,14 @@ pub data Options {
   // steps in a flight, at every depth (default: enough to skim the surface, and doubled at depths
   // 21, 29, 37, 45 and 53)
   steps: Count?,
-  samples: Samples = 16,    // sample points in a small box; large ones get more
-  depth: FinalDepth = 20,   // how many times to halve the boxes
-  memory: Text = "1G",      // the most memory for boxes, from 4K to 64G
-  format: Format = :boxes,  // print each box's edges, a path from it, or just its key
-  last: Bool,               // print only the last complete depth
+  samples: Samples = 16,   // sample points in a small box; large ones get more
+  depth: FinalDepth = 20,  // how many times to halve the boxes
+  memory: Text = "1G",     // the most memory for boxes, from 4K to 64G
+  format: Format?,         // print each box's edges (the default), a path from it, or just its key
+  // in place of the boxes, print each one's safest start that stays this long, such as 30d (at most
+  // 1000000 flights, and not with --format)
+  stay: Span?,
+  last: Bool,  // print only the last complete depth
 } where radius < reach <= 1e9 * radius, "--reach has to be above --radius, and at most 1e9 times it"
 
 pub Options is cli.Cli {
@@ -42,6 +46,8 @@ pub Options is cli.Cli {
 pub table Mistake | message: LogLine {
   bad_memory      | "--memory has to be a size from 4K to 64G, such as 500M"
   too_many_steps  | "--flight is too long to count its steps"
+  stay_and_format | "--stay can't be used with --format"
+  stay_too_long   | "--stay has to be at most 1000000 flights"
 }
 
 pub fn Options.plan(self) -> Plan {
@@ -55,6 +61,24 @@ pub fn Options.plan(self) -> Plan {
     samples: @samples,
     memory: Memory.of(bytes) else fail Mistake.bad_memory,
   }
+}
+
+// Returns how many flights a start has to last, or none if there's no --stay.
+pub fn Options.stay_flights(self) -> Flights? {
+  time = try @stay
+  if @format is not none { fail Mistake.stay_and_format }
+
+  // These are whole numbers, so an exact multiple isn't rounded. A default flight can be longer
+  // than any Duration, and then one is enough.
+  count = if @flight is some(flight) {
+    time.micros().ceil_div(flight.micros())
+  } else if @flight_seconds().to_int(1) is some(seconds) {
+    time.micros().ceil_div(1_000_000).ceil_div(seconds)
+  } else {
+    1
+  }
+
+  some(Flights.of(count) else fail Mistake.stay_too_long)
 }
 
 // Gives the values that may have been chosen by default, as they are at the first depths.

@@ -6,6 +6,8 @@ const deimos = Options {
   speed: none,
   flight: none,
   steps: none,
+  format: none,
+  stay: none,
   last: false,
 }
 
@@ -28,4 +30,23 @@ test "what's given replaces the defaults" {
 
 test "a flight whose steps can't be counted is refused" {
   expect Options { ..deimos, gm: 1e24, radius: 0.001, flight: 1h }.plan() fails :too_many_steps
+}
+
+test "a stay is rounded up to whole flights, and an exact multiple isn't rounded" {
+  expect deimos.stay_flights() is none
+  expect Options { ..deimos, stay: 720h }.stay_flights() == 115
+  expect Options { ..deimos, stay: 1us }.stay_flights() == 1
+
+  count = each(1, 7, 999_999)
+  (options, flight) = each((deimos, 22_623s), (Options { ..deimos, flight: 300ms }, 300ms))
+  expect Options { ..options, stay: flight * count }.stay_flights() == count
+  expect Options { ..options, stay: flight * count + 1us }.stay_flights() == count + 1
+  expect Options { ..options, stay: flight * 1_000_000 }.stay_flights() == 1_000_000
+  expect Options { ..options, stay: flight * 1_000_000 + 1us }.stay_flights() fails :stay_too_long
+}
+
+test "a default flight that's longer than any Duration is a whole stay" {
+  reach = each(1e6, 1e24)
+  slow = Options { ..deimos, gm: 1e-12, radius: reach / 2.0, reach, period: none, stay: 720h }
+  expect slow.stay_flights() == 1
 }

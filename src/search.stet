@@ -9,6 +9,7 @@ import ./level { Level, link_halves }
 import ./links { Links }
 import ./memory { bytes_to_halve }
 import ./region { Region }
+import ./stay { Flights, Stay }
 import ./steps { Steps }
 
 pub const max_samples = 4096
@@ -34,6 +35,12 @@ fn Plan.model_at(self, depth: Depth) -> Model {
     region: @region,
     flight: Flight.new(@moon, @region.reach, @flight_seconds, @steps.at(depth)),
   }
+}
+
+// A stay has the search's own steps and samples. It's no part of the plan, and so can't change
+// which boxes are kept.
+pub fn Plan.stay_at(self, depth: Depth, flights: Flights) -> Stay {
+  Stay { model: @model_at(depth), samples: samples_at(depth, @samples), flights }
 }
 
 pub type Ending = deep_enough | nothing_left | memory_limit(bytes_needed: Int)

@@ -1,0 +1,107 @@
+#!/usr/bin/env python3
+"""Checks the rows and the counts of some small searches with --stay. The owner worked these out."""
+import os
+import subprocess
+
+LONE = "--gm 96200 --radius 6200 --reach 12000 --speed 3 --samples 1"
+DEIMOS = "--gm 96200 --radius 6200 --period 30.3h --reach 40000 --speed 7 --samples 1"
+PHOBOS = "--gm 711200 --radius 11100 --period 27554s --reach 12400 --speed 16 --samples 4"
+SMALL = "--gm 0.29 --radius 76 --period 40900s --reach 400 --speed 0.125 --samples 1"
+
+
+def check(options, progress, rows):
+    """`progress` has some lines of standard error, which follow one another."""
+    result = subprocess.run([os.environ["PROGRAM"], *options.split()],
+                            check=True, capture_output=True, text=True)
+    header = "depth,key,x,y,vx,vy,stayed,tried,nearest,farthest"
+    assert result.stdout == "".join(f"{row}\n" for row in [header, *rows.split()]), options
+    assert "\n".join(line.strip() for line in progress.strip().splitlines()) in result.stderr, options
+
+
+check(f"{DEIMOS} --depth 6 --last --stay 30d", """
+    depth 6: kept 54 of 56 boxes
+    depth 6: 117 of 110592 samples stay, in 18 boxes""", """
+    6,69,-24140.625,-7734.375,-0.79296875,3.74609375,1,2048,23640,34820
+    6,70,-4023.4375,-29648.4375,-2.720703125,0.560546875,1,2048,22920,34350
+    6,71,-6914.0625,-15507.8125,-2.638671875,1.681640625,24,2048,14500,19330
+    6,75,-7246.09375,-5800.78125,1.5244140625,-2.0712890625,2,2048,7230,9429
+    6,79,-13623.046875,-1318.359375,0.54345703125,3.56494140625,2,2048,9866,20100
+    6,90,-478.515625,10615.234375,3.69482421875,-0.02392578125,2,2048,10090,14890
+    6,92,-21884.765625,12021.484375,1.23388671875,3.53076171875,1,2048,23800,39020
+    6,94,-17285.15625,5800.78125,0.7177734375,3.4931640625,27,2048,17540,22510
+    6,96,4052.734375,-22041.015625,-2.59423828125,-0.73486328125,1,2048,14080,22600
+    6,97,12226.5625,-5898.4375,-1.408203125,-3.376953125,19,2048,13160,19820
+    6,99,22197.265625,-18388.671875,-1.46630859375,-3.33935546875,2,2048,25700,37060
+    6,101,224.609375,-14150.390625,-2.94970703125,0.16748046875,1,2048,9199,14650
+    6,105,12685.546875,-1689.453125,0.78271484375,-3.53759765625,2,2048,6957,20490
+    6,109,6376.953125,-1318.359375,0.54345703125,3.56494140625,1,2048,6297,7395
+    6,116,4482.421875,5576.171875,-2.19775390625,2.83349609375,1,2048,6406,10930
+    6,120,2421.875,17578.125,3.03515625,-0.51953125,26,2048,16100,20350
+    6,121,9423.828125,24384.765625,2.59423828125,-1.49365234375,3,2048,21500,31630
+    6,124,791.015625,10205.078125,3.72900390625,0.10595703125,1,2048,8655,15150""")
+
+check(f"{LONE} --depth 3 --flight 1h --stay 10h", """
+    depth 1: kept 2 of 2 boxes
+    depth 1: 188 of 16384 samples stay, in 2 boxes
+    depth 2: kept 4 of 4 boxes
+    depth 2: 410 of 32768 samples stay, in 4 boxes
+    depth 3: kept 8 of 8 boxes
+    depth 3: 384 of 32768 samples stay, in 8 boxes""", """
+    1,2,-11157.71484375,2211.9140625,0.629150390625,2.858642578125,90,8192,11240,11810
+    1,3,10580.56640625,-5311.5234375,1.267822265625,2.548095703125,98,8192,11750,11860
+    2,4,-6080.56640625,-9455.56640625,-2.468994140625,1.576904296875,98,8192,11230,11330
+    2,5,-10782.71484375,1480.95703125,-0.308349609375,-2.953857421875,99,8192,10510,11220
+    2,6,6634.27734375,-9607.91015625,-2.392822265625,-1.510986328125,95,8192,10800,11920
+    2,7,3848.14453125,10615.72265625,-2.719482421875,1.051025390625,118,8192,11030,11510
+    3,8,-8065.4296875,-6512.6953125,-2.007568359375,2.34228515625,59,4096,10230,11060
+    3,9,-8405.2734375,-8024.4140625,1.962158203125,-1.97607421875,40,4096,10210,11650
+    3,10,-8739.2578125,6161.1328125,-1.827392578125,-2.40673828125,51,4096,10440,11280
+    3,11,-9720.703125,5255.859375,1.39306640625,2.6572265625,45,4096,11020,11860
+    3,12,1713.8671875,-10666.9921875,-2.987548828125,-0.50830078125,60,4096,10790,11520
+    3,13,7417.96875,-7558.59375,2.1416015625,2.138671875,41,4096,10550,10820
+    3,14,5434.5703125,9987.3046875,-2.382568359375,1.59228515625,46,4096,9995,12100
+    3,15,9158.203125,5501.953125,1.42529296875,-2.6806640625,42,4096,10320,11580""")
+
+check(f"{PHOBOS} --depth 22 --last --stay 1h", """
+    depth 21: kept 71 of 308 boxes
+    depth 22: kept 23 of 142 boxes
+    depth 22: 33 of 736 samples stay, in 13 boxes""", """
+    22,4510605,-10607.8125,-7314.0625,-4.125,9.625,2,32,11330,12880
+    22,4510606,-10256.640625,-7737.890625,-4.59375,9.46875,3,32,11530,13140
+    22,4510607,-10256.640625,-7350.390625,-4.59375,9.46875,5,32,11580,12640
+    22,4510622,-10256.640625,-6962.890625,-4.59375,9.46875,4,32,11510,12400
+    22,4510623,-10365.625,-6296.875,-4.25,9.75,2,32,11480,12270
+    22,4510628,-9844.921875,-7374.609375,-5.03125,9.15625,1,32,11350,12300
+    22,4510631,-9408.984375,-7229.296875,-5.40625,9.03125,2,32,11300,12340
+    22,4510637,-9820.703125,-7108.203125,-4.96875,9.34375,5,32,11410,12390
+    22,4510646,-9505.859375,-6938.671875,-5.15625,9.28125,1,32,11180,12220
+    22,4510647,-9505.859375,-6551.171875,-5.15625,9.28125,1,32,11160,12260
+    22,4512039,-11019.53125,-7192.96875,-3.9375,9.8125,4,32,11870,13160
+    22,4512054,-10910.546875,-6890.234375,-3.78125,9.90625,2,32,11600,13180
+    22,6271771,-896.09375,12327.34375,9.4375,0.9375,1,32,11270,12400""")
+
+check(f"{SMALL} --depth 60 --memory 4K --last --stay 7d", """
+    depth 8: kept 123 of 152 boxes
+    depth 8: 57 of 125952 samples stay, in 17 boxes
+    stopped at the memory limit: depth 8 is complete""", """
+    8,282,-94.921875,-319.921875,-0.0482177734375,0.0347900390625,2,1024,216.1,397.3
+    8,284,-41.40625,-77.34375,-0.069580078125,0.033447265625,2,1024,87.01,168.1
+    8,286,-149.8046875,-199.4140625,-0.03985595703125,0.05596923828125,6,1024,195.3,316.3
+    8,287,-193.359375,-193.359375,-0.0311279296875,0.0704345703125,1,1024,227.6,355.3
+    8,369,-222.8515625,8.0078125,0.02203369140625,0.07806396484375,1,1024,120.6,379.2
+    8,376,-76.3671875,74.0234375,0.04461669921875,0.05352783203125,8,1024,103.6,132.3
+    8,377,-175,125,0.0234375,0.0703125,4,1024,181.5,292
+    8,378,-27.734375,91.015625,0.0655517578125,0.0167236328125,1,1024,81.99,118.2
+    8,380,-84.1796875,297.4609375,0.05096435546875,0.03155517578125,1,1024,222.9,397.7
+    8,387,21.875,-259.375,-0.0537109375,-0.0087890625,2,1024,193.6,280.1
+    8,389,44.3359375,-81.0546875,-0.06732177734375,-0.03375244140625,3,1024,91.61,167.3
+    8,390,196.2890625,-189.2578125,-0.02740478515625,-0.07122802734375,3,1024,201.8,363.7
+    8,391,42.1875,-157.8125,-0.05419921875,-0.02197265625,6,1024,135.5,173.4
+    8,398,225.78125,-125.78125,-0.022216796875,-0.081298828125,1,1024,230.8,383.5
+    8,450,122.8515625,9.1796875,-0.00054931640625,-0.06781005859375,1,1024,77.44,147.5
+    8,480,193.75,118.75,0.021484375,-0.076171875,8,1024,203.9,394.8
+    8,481,68.75,143.75,0.044921875,-0.037109375,7,1024,104.5,171.5""")
+
+check(f"{PHOBOS} --depth 22 --last --stay 30d", """
+    depth 22: kept 23 of 142 boxes
+    depth 22: 0 of 736 samples stay, in 0 boxes""", "")
