@@ -5,15 +5,12 @@
 // It flies one row in EVERY, and prints a line for each depth: the depth, the rows flown, how many
 // ended in next_key, and the most meters that any went into the moon or out of the region.
 #include <inttypes.h>
-#include <math.h>
 #include <stdio.h>
 #include <stdlib.h>
 
-enum { STEPS = 1000, LANES = 32 };
+#include "runge_kutta.h"
 
-typedef struct { double x, y, vx, vy; } State;
-
-static double gm, radius, turn_rate, reach, speed, seconds;
+static double radius, reach, speed, seconds;
 
 // The rows that wait to be flown side by side, and the totals for their depth.
 static double x[LANES], y[LANES], vx[LANES], vy[LANES];
@@ -21,21 +18,6 @@ static uint64_t next_key[LANES];
 static int waiting, depth;
 static long flown, arrived;
 static double trespass;
-
-// Hill's equations.
-static inline State rates(State s) {
-  double r_squared = s.x * s.x + s.y * s.y, pull = gm / (r_squared * sqrt(r_squared));
-  return (State){s.vx, s.vy,
-                 -pull * s.x + 2 * turn_rate * s.vy + 3 * turn_rate * turn_rate * s.x,
-                 -pull * s.y - 2 * turn_rate * s.vx};
-}
-
-static inline State moved(State s, State rate, double time) {
-  return (State){s.x + rate.x * time, s.y + rate.y * time,
-                 s.vx + rate.vx * time, s.vy + rate.vy * time};
-}
-
-static inline double greater(double a, double b) { return a > b ? a : b; }
 
 // Halves the region toward a point. Returns 0 if it's outside.
 static uint64_t key_at(State s) {
@@ -55,10 +37,7 @@ static void fly_waiting(void) {
   for (int k = 0; k < LANES; k++) nearest_squared[k] = INFINITY, farthest[k] = 0;
   for (int step = 0; step < STEPS; step++) {
     for (int k = 0; k < LANES; k++) {
-      State s = {x[k], y[k], vx[k], vy[k]};
-      State a = rates(s), b = rates(moved(s, a, h / 2));
-      State c = rates(moved(s, b, h / 2)), d = rates(moved(s, c, h));
-      s = moved(moved(moved(moved(s, a, h / 6), b, h / 3), c, h / 3), d, h / 6);
+      State s = stepped((State){x[k], y[k], vx[k], vy[k]}, h);
       x[k] = s.x, y[k] = s.y, vx[k] = s.vx, vy[k] = s.vy;
       nearest_squared[k] = -greater(-nearest_squared[k], -(s.x * s.x + s.y * s.y));
       farthest[k] = greater(farthest[k], greater(fabs(s.x), fabs(s.y)));

@@ -13,14 +13,19 @@ PHOBOS = (711200, 11100, 27554, 50000)
 DEIMOS = (96200, 6200, 109080, 40000)
 
 
+def build(name, folder):
+    solver, source = f"{folder}/{name}", pathlib.Path(__file__).with_name(f"{name}.c")
+    subprocess.run(["cc", "-O3", "-march=native", "-fno-math-errno", source, "-o", solver, "-lm"],
+                   check=True)
+    return solver
+
+
 def fly_again(moon, final_depth, every):
     """Maps each depth to the rows flown, those that ended in next_key, and the worst trespass."""
     gm, radius, period, reach = moon
     options = f"--gm {gm} --radius {radius} --period {period}s --reach {reach} --format paths"
     with tempfile.TemporaryDirectory() as folder:
-        solver, source = f"{folder}/solver", pathlib.Path(__file__).with_name("finer_solver.c")
-        subprocess.run(["cc", "-O3", "-march=native", "-fno-math-errno", source, "-o", solver, "-lm"],
-                       check=True)
+        solver = build("finer_solver", folder)
         search = subprocess.Popen([os.environ["PROGRAM"], *options.split(), f"--depth={final_depth}"],
                                   stdout=subprocess.PIPE, stderr=subprocess.PIPE, text=True)
         speed, seconds, _ = re.findall(r"[\d.]+", search.stderr.readline())
