@@ -32,7 +32,7 @@ def peak_mb(options):
 os.sched_setaffinity(0, sorted(os.sched_getaffinity(0))[:4])
 for name, (options, limits) in SEARCHES.items():
     for limit_mb in limits:
-        for format in ("boxes", "paths"):
-            peak = peak_mb(f"{options} --depth 60 --memory {limit_mb}M --format {format}")
-            print(f"{name}, {format}, --memory {limit_mb}M: {peak:.0f} MB")
+        for output in ("--format boxes", "--format paths", "--stay 1s"):
+            peak = peak_mb(f"{options} --depth 60 --memory {limit_mb}M {output}")
+            print(f"{name}, {output}, --memory {limit_mb}M: {peak:.0f} MB")
             assert peak <= limit_mb + PROGRAM_MB

@@ -9,6 +9,7 @@ import ./level { Level }
 import ./output
 import ./region { Region }
 import ./search { Plan }
+import ./stay { Stay }
 
 // There's no gravity, and the flight is so short that each box's center stays in it.
 const weightless = Moon { gm: 0.0, radius: 1.0, turn_rate: 0.0 }
@@ -103,6 +104,26 @@ test "printing takes no more than that, in any format and at any depth" {
   })
 
   expect rows == 2 * count
+}
+
+// Each job that has a core holds 64 bytes for each of its paths, and there are at most 64 jobs.
+test "stays take a fixed amount of heap, however many boxes and samples there are" {
+  (count, samples) = each((survivor_count, 1), (survivor_count / 8, 16), (1, 1 << 18))
+
+  // These boxes are far from both the moon and the region's edge, so all of their samples stay.
+  survivors = KeyList.of(60, List.filled_by(count, i => u64((0b1_0000_1111 << 52) + i)))
+  flying_bytes = 64 * 64 * min(128 * samples, 2048)
+  rows = tasks.isolated(limits: tasks.Limits { memory: printing_bytes + flying_bytes }, () => {
+    var printed: Size = 0
+    totals = output.write_stays(survivors, Stay { model: still, samples, flights: 1 }, piece => {
+      printed += rows_in(piece)
+    })
+
+    expect totals.stayed == count * samples
+    printed
+  })
+
+  expect rows == count
 }
 
 fn rows_in(text: [u8]) -> Size { text.count(byte => byte == '\n') }
