@@ -65,6 +65,18 @@ pub fn Options.plan(self) -> Plan {
 
 // Returns how many flights a start has to last, or none if there's no --stay.
 pub fn Options.stay_flights(self) -> Flights? {
+  claim if succeeds { (result is none) == (@stay is none) }
+  claim if @stay is not none and @format is not none { fails }
+
+  // The flights cover the whole time, and one fewer wouldn't.
+  claim if succeeds and result is some(flights) and @stay is some(whole) {
+    if @flight_micros() is some(each) { (flights - 1) * each < whole.micros() <= flights * each }
+  }
+
+  claim if @stay is some(whole) and @format is none and @flight_micros() is some(each) {
+    fails == (whole.micros() > 1_000_000 * each)
+  }
+
   time = try @stay
   if @format is not none { fail Mistake.stay_and_format }
 
@@ -79,6 +91,11 @@ pub fn Options.stay_flights(self) -> Flights? {
   }
 
   some(Flights.of(count) else fail Mistake.stay_too_long)
+}
+
+spec fn Options.flight_micros(self) -> Int? {
+  if @flight is some(flight) { return flight.micros() }
+  1_000_000 * try @flight_seconds().to_int(1)
 }
 
 // Gives the values that may have been chosen by default, as they are at the first depths.

@@ -40,6 +40,8 @@ fn Plan.model_at(self, depth: Depth) -> Model {
 // A stay has the search's own steps and samples. It's no part of the plan, and so can't change
 // which boxes are kept.
 pub fn Plan.stay_at(self, depth: Depth, flights: Flights) -> Stay {
+  claim result.model.flight.steps == @steps.at(depth) and result.flights == flights
+
   Stay { model: @model_at(depth), samples: samples_at(depth, @samples), flights }
 }
 

@@ -28,12 +28,27 @@ pub data Start { sample: sobol.Number, nearest: F64, farthest: F64 }
 // How many of a box's samples stay, and the safest of them.
 pub data Tally { key: BoxKey, stayed: Size, safest: Start }
 
+spec fn Stay.is_sample(self, survivors: KeyList, key: BoxKey, sample: Int) -> Bool {
+  survivors.boxes.has(key) and sample < @samples
+}
+
+spec fn Stay.are_of(self, survivors: KeyList, tallies: [Tally]) -> Bool {
+  every tally in tallies {
+    @is_sample(survivors, tally.key, tally.safest.sample) and tally.stayed > 0
+  }
+}
+
 // Passes on a tally for each box that has a sample that stays, a few at a time and in order of key.
 pub fn Stay.tally<E>(self, survivors: KeyList, report: nonblocking fn([Tally]) fails E) {
+  // Every start is a sample of a kept box.
+  claim before send(sent, _) { @are_of(survivors, sent) }
+
   count = survivors.size * @samples
   job_size = min(samples_per_job, boxes_per_job * @samples)
   var tallies = List<Tally>()
   for start in 0..count by jobs_at_once * job_size {
+    invariant @are_of(survivors, tallies)
+
     end = min(start + jobs_at_once * job_size, count)
     parts = parallel.filled_by((end - start).ceil_div(job_size), job => {
       first = start + job * job_size
@@ -46,13 +61,34 @@ pub fn Stay.tally<E>(self, survivors: KeyList, report: nonblocking fn([Tally]) f
 
     // The last of these boxes may have more samples to come.
     complete = if end < count and not tallies.is_empty() { tallies.size - 1 } else { tallies.size }
-    report(tallies[..complete])
+    send(tallies[..complete], report)
     tallies.remove_range(0, complete)
   }
 }
 
+// Every report goes through here, so that a claim can name its calls.
+inline fn send<E>(tallies: [Tally], report: nonblocking fn([Tally]) fails E) { report(tallies) }
+
+spec fn stayed_in(tallies: [Tally], key: BoxKey) -> Int {
+  tallies.sum(tally => if tally.key == key { tally.stayed } else { 0 })
+}
+
 // `later` is from later samples than all of the others.
 fn add(edit tallies: List<Tally>, later: Tally) {
+  // No sample is dropped, counted twice or given to another box.
+  claim every key: BoxKey {
+    stayed_in(tallies, key) == stayed_in(old tallies, key) + stayed_in([later], key)
+  }
+
+  // A box's start only gives way to one that keeps farther from the moon.
+  claim if (old tallies).last() is some(earlier) and earlier.key == later.key {
+    tallies.size == old tallies.size
+      and identical(
+        tallies[tallies.size - 1].safest,
+        if later.safest.nearest > earlier.safest.nearest { later.safest } else { earlier.safest },
+      )
+  }
+
   if edit tallies.last() is some(earlier) and earlier.key == later.key {
     earlier.stayed += later.stayed
     if later.safest.nearest > earlier.safest.nearest { earlier.safest = later.safest }
@@ -71,18 +107,27 @@ data Path {
 }
 
 fn Stay.tally_part(self, survivors: KeyList, first: Size, end: Size) -> List<Tally> {
+  claim @are_of(survivors, result)
+
+  // Nothing is counted before the last flight.
+  claim result.is_empty() or fly_on.calls.size == @flights
+
   var paths = List.filled_by(end - first, at => {
     (key, sample) = (survivors.get((first + at) / @samples), (first + at) % @samples)
     Path { key, sample, state: @model.region.sample(key, survivors.depth, sample) }
   })
 
   for _ in 0..@flights {
+    invariant every path in paths { @is_sample(survivors, path.key, path.sample) }
+
     if paths.is_empty() { break }
     fly_on(@model.flight, edit paths)
   }
 
   var tallies = List<Tally>()
   for path in paths {
+    invariant @are_of(survivors, tallies)
+
     add(edit tallies, Tally { key: path.key, stayed: 1, safest: @measure(path, survivors.depth) })
   }
 
@@ -92,6 +137,10 @@ fn Stay.tally_part(self, survivors: KeyList, first: Size, end: Size) -> List<Tal
 // Takes each path through one more flight, and drops those that are lost. So the next flight's
 // batches are full again.
 fn fly_on(flight: Flight, edit paths: List<Path>) {
+  claim every path in paths {
+    any earlier in old paths { earlier.key == path.key and earlier.sample == path.sample }
+  }
+
   var kept: Size = 0
   for first in 0..paths.size by lanes {
     count = min(lanes, paths.size - first)
