@@ -23,9 +23,13 @@ None.
 11. `--stay` never changes which boxes are kept, or the depth where the search stops.
 12. With `--stay 30d` and otherwise default options, at depths 20 and 24 of README.md's Deimos and
     Phobos searches, a separate, finer solver finds that over 98 printed starts in 100 really stay.
+13. At each depth, `--best N` gives me just the first N of the rows that I'd get without it, once
+    those are in order of higher `stayed`, then greater `nearest` as it's printed, then smaller key.
+14. `--best` never changes standard error, which boxes are kept, or the depth where the search stops.
 
 The rows of `--stay` are starts that are chosen from the kept boxes. Rule 1, and rule 9's "same
-boxes", go on being about the kept boxes. Rules 4, 5, 7 and the rest of 9 cover those rows too.
+boxes", go on being about the kept boxes. Rules 4, 5, 7 and the rest of 9 cover those rows too,
+with or without `--best`.
 
 ## Other rules
 - The moon is a point mass with a round surface.
@@ -49,6 +53,10 @@ boxes", go on being about the kept boxes. Rules 4, 5, 7 and the rest of 9 cover 
 - A box's safest start is the one whose `nearest` is greatest before rounding, or the earlier sample
   in a tie.
 - A `nearest` or `farthest` that's halfway between two numbers of four digits is rounded up.
+- `--best` is refused without `--stay`, or if N isn't a whole number of at least 1. N has no upper
+  limit.
+- The rows that `--best` holds count toward `--memory`. If they don't all fit, the depth is flown
+  again for the rest, so a very large N costs time, and changes no row.
 - If no box survives a depth, the search stops there, says so and exits with 0. That depth is the
   last complete one, so `--last` prints only the header.
 - `--depth` is at most 60, which is what a key holds. `--memory` is from 4K to 64G, in powers of
