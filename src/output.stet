@@ -4,9 +4,10 @@ import ./key_list { KeyList }
 import ./keys { Axis, BoxKey, Depth }
 import ./level { Level, Survivor }
 import ./links { row_length }
+import ./ranking { Row }
 import ./region { Region }
 import ./sobol
-import ./stay { Stay }
+import ./stay { Stay, Tally }
 
 // A few small pieces are formatted at a time, so the text takes little memory however long it is.
 const boxes_per_piece = 16 * row_length
@@ -56,26 +57,44 @@ pub fn write_paths<E>(level: Level, region: Region, add: nonblocking fn([u8]) fa
 // One depth's samples, those of them that stay, and the boxes that those are in.
 pub data Totals { tried: Size, stayed: Size = 0, boxes: Size = 0 }
 
-// Flying takes far longer than formatting, so these rows are formatted plainly.
 pub fn write_stays<E>(survivors: KeyList, stay: Stay, add: nonblocking fn([u8]) fails E) -> Totals {
-  depth = survivors.depth
+  find_rows(survivors, stay, rows => write_rows(rows, survivors.depth, stay, add))
+}
+
+// Flies the stay, and passes on its rows a few at a time, in order of key.
+fn find_rows<E>(survivors: KeyList, stay: Stay, report: nonblocking fn([Row]) fails E) -> Totals {
   var totals = Totals { tried: survivors.size * stay.samples }
   stay.tally(survivors, tallies => {
-    for piece in tallies.chunks(boxes_per_piece) {
-      var text = ""
-      for tally in piece {
-        [x, y, vx, vy] = stay.model.region.sample(tally.key, depth, tally.safest.sample)
-        text.add("{depth},{tally.key},{x},{y},{vx},{vy},{tally.stayed},{stay.samples},")
-        text.add("{to_four_digits(tally.safest.nearest)},{to_four_digits(tally.safest.farthest)}\n")
-        totals.stayed += tally.stayed
-      }
-
-      totals.boxes += piece.size
-      add(text)
-    }
+    totals.stayed += tallies.sum(tally => tally.stayed)
+    totals.boxes += tallies.size
+    report(tallies.map(row_of))
   })
 
   totals
+}
+
+fn row_of(tally: Tally) -> Row {
+  Row {
+    key: tally.key,
+    stayed: tally.stayed,
+    sample: tally.safest.sample,
+    nearest: to_four_digits(tally.safest.nearest),
+    farthest: to_four_digits(tally.safest.farthest),
+  }
+}
+
+// Flying takes far longer than formatting, so these rows are formatted plainly.
+fn write_rows<E>(rows: [Row], depth: Depth, stay: Stay, add: nonblocking fn([u8]) fails E) {
+  for piece in rows.chunks(boxes_per_piece) {
+    var text = ""
+    for row in piece {
+      [x, y, vx, vy] = stay.model.region.sample(row.key, depth, row.sample)
+      text.add("{depth},{row.key},{x},{y},{vx},{vy},{row.stayed},{stay.samples},")
+      text.add("{row.nearest},{row.farthest}\n")
+    }
+
+    add(text)
+  }
 }
 
 // This rounds the decimal digits, since scaling by a power of ten would itself be rounded.
