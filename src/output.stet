@@ -4,7 +4,7 @@ import ./key_list { KeyList }
 import ./keys { Axis, BoxKey, Depth }
 import ./level { Level, Survivor }
 import ./links { row_length }
-import ./ranking { Row }
+import ./ranking { Row, Shortlist }
 import ./region { Region }
 import ./sobol
 import ./stay { Stay, Tally }
@@ -59,6 +59,29 @@ pub data Totals { tried: Size, stayed: Size = 0, boxes: Size = 0 }
 
 pub fn write_stays<E>(survivors: KeyList, stay: Stay, add: nonblocking fn([u8]) fails E) -> Totals {
   find_rows(survivors, stay, rows => write_rows(rows, survivors.depth, stay, add))
+}
+
+// Writes just the `count` best of those rows, best first, and returns the same totals. It holds at
+// most `room` rows, and flies the stay again whenever it needs more.
+pub fn write_best_stays<E>(
+  survivors: KeyList,
+  stay: Stay,
+  count: Int,
+  room: Size,
+  add: nonblocking fn([u8]) fails E,
+) -> Totals {
+  require count > 0, room > 0
+
+  var written: Size = 0, last: Row? = none
+  loop {
+    var shortlist = Shortlist.new(min(min(count, survivors.size) - written, room), last)
+    totals = find_rows(survivors, stay, rows => for row in rows { shortlist.offer(row) })
+    best = shortlist.into_rows()
+    write_rows(best, survivors.depth, stay, add)
+    written += best.size
+    if written == min(count, totals.boxes) { return totals }
+    last = some(best.last() else panic("a stay gave other rows when it was flown again"))
+  }
 }
 
 // Flies the stay, and passes on its rows a few at a time, in order of key.

@@ -107,6 +107,59 @@ test "a stay's rows and totals leave out the boxes where nothing stays" {
   expect totals == Totals { tried: 2, stayed: 1, boxes: 1 }
 }
 
+// The plain version sorts all of the printed rows, by their text alone.
+fn plain_best(text: Str, count: Int) -> List<Text> {
+  ranked = text.lines().map(line => "{line}").sorted_by(line => {
+    fields = line.split(',').list()
+    (some(key), some(stayed), some(nearest)) = (
+      fields[1].to_int(),
+      fields[6].to_int(),
+      fields[8].to_float(),
+    ) else panic("a row isn't made of numbers")
+    (-stayed, -nearest, key)
+  })
+
+  copy ranked.first_items(count)
+}
+
+// Half of the boxes are neighbors, whose distances may only differ after four digits. The others
+// are anywhere, so some lose a few of their samples, and some lose them all.
+test "the best rows are the first of them all, however few there's room for" (
+  depth: SomeDepth,
+  seed: u64,
+) {
+  var rng = random.new(seed)
+  center = rng.below(1 << depth)
+  boxes = List.filled_by(rng.below(24), i => {
+    u64((1 << depth) + if i % 2 == 0 { rng.below(1 << depth) } else { (center + i) % (1 << depth) })
+  })
+
+  survivors = KeyList.of(depth, Set.of(boxes).keys().sorted())
+  flight = Flight.new(Moon { gm: 0.0, radius: 1.0, turn_rate: 0.0 }, 1024.0, 300.0, 1)
+  stay = Stay { model: Model { ..still, flight }, samples: 1 + rng.below(5), flights: 1 }
+  (count, room) = (1 + rng.below(boxes.size + 1), 1 + rng.below(boxes.size + 1))
+  var all = List<u8>(), best = List<u8>()
+  totals = write_stays(survivors, stay, piece => all.extend(piece))
+  expect write_best_stays(survivors, stay, count, room, piece => best.extend(piece)) == totals
+  expect best.utf8_lossy() == plain_best(all.utf8_lossy(), count).map(row => "{row}\n").join("")
+}
+
+test "the stay is only flown again for rows that there's no room for" {
+  // These boxes are far from both the moon and the region's edge, so each has a row.
+  survivors = KeyList.of(60, List.filled_by(6, i => u64((0b1_0000_1111 << 52) + i)))
+  stay = Stay { model: still, samples: 1, flights: 1 }
+  (count, room, expected) =
+    each((3, 3, "3"), (4, 3, "31"), (Int.max_value(), 2, "222"), (Int.max_value(), 1 << 40, "6"))
+
+  // Each time that it's flown, its rows are written as one piece.
+  var sizes = ""
+  _ = write_best_stays(survivors, stay, count, room, piece => {
+    sizes.add_int(piece.count(byte => byte == '\n'))
+  })
+
+  expect sizes == expected
+}
+
 test "distances are rounded to the nearest four digits, at any scale" {
   (distance, text) = each(
     (23_644.9, "23640"),
