@@ -24,17 +24,17 @@ const survivor_count = 1 << 17
 // The pool of samples to fly, which doesn't grow with the number of boxes.
 const scratch_bytes = 1 << 19
 
-test "a search whose boxes all survive keeps its heap within the limit" {
-  plan = Plan {
-    moon: weightless,
-    region: still.region,
-    flight_seconds: 0.001,
-    steps: :fixed(1),
-    final_depth: 60,
-    samples: 1,
-    memory: bytes_to_halve(survivor_count),
-  }
+const plan = Plan {
+  moon: weightless,
+  region: still.region,
+  flight_seconds: 0.001,
+  steps: :fixed(1),
+  final_depth: 60,
+  samples: 1,
+  memory: bytes_to_halve(survivor_count),
+}
 
+test "a search whose boxes all survive keeps its heap within the limit" {
   wants_paths = each(false, true)
   most_kept = tasks.isolated(limits: tasks.Limits { memory: plan.memory }, () => {
     var kept: Size = 0
@@ -43,6 +43,22 @@ test "a search whose boxes all survive keeps its heap within the limit" {
     } else {
       search.run_with_keys(plan, (_, summary) => { kept = summary.kept })
     }
+
+    kept
+  })
+
+  expect most_kept == 2 * survivor_count
+}
+
+test "a search that waits for a report holds nothing but its keys" {
+  most_kept = tasks.isolated(limits: tasks.Limits { memory: plan.memory }, () => {
+    var kept: Size = 0
+    search.run_with_keys(plan, (survivors, _) => {
+      // These keys take under two bytes each.
+      held = List.filled(plan.memory - 2 * survivors.size - scratch_bytes, u8(0))
+      expect not held.has(1)
+      kept = survivors.size
+    }, waits_for_report: true)
 
     kept
   })
@@ -120,6 +136,27 @@ test "stays take a fixed amount of heap, however many boxes and samples there ar
     })
 
     expect totals.stayed == count * samples
+    printed
+  })
+
+  expect rows == count
+}
+
+// The keys are as wide and as many as the limit allows, and every one has a row.
+test "the best rows keep the heap within the limit, however many are asked for" {
+  count = 2 * survivor_count
+  rows = tasks.isolated(limits: tasks.Limits { memory: plan.memory + printing_bytes }, () => {
+    survivors = KeyList.of(60, List.filled_by(count, i => u64((0b1_0000_1111 << 52) + (i << 30))))
+    stay = Stay { model: still, samples: 1, flights: 1 }
+    var printed: Size = 0
+    _ = output.write_best_stays(
+      survivors,
+      stay,
+      Int.max_value(),
+      room_for_rows(plan.memory),
+      piece => { printed += rows_in(piece) },
+    )
+
     printed
   })
 

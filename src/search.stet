@@ -93,8 +93,12 @@ inline fn report_paths<E>(level: Level, summary: Summary, report: fn(Level, Summ
 }
 
 // The same, with only each depth's keys. The next depth needs those anyway, so it's worked out
-// while they're reported.
-pub fn run_with_keys<E>(plan: Plan, report: nonblocking fn(KeyList, Summary) fails E) {
+// while they're reported, unless the report needs the memory that it would take.
+pub fn run_with_keys<E>(
+  plan: Plan,
+  report: nonblocking fn(KeyList, Summary) fails E,
+  waits_for_report: Bool = false,
+) {
   // Each depth halves all of the last one's survivors, starting from the whole region.
   claim before KeyList.halves(parents, _) {
     if last KeyList.halves(_, _) returned earlier {
@@ -117,8 +121,11 @@ pub fn run_with_keys<E>(plan: Plan, report: nonblocking fn(KeyList, Summary) fai
 
     invariant survivors.depth == depth - 1
 
+    if waits_for_report and last is some(summary) { reports.send(survivors, summary, report) }
     (_, kept) = parallel.both_complete(
-      () => if last is some(summary) { reports.send(survivors, summary, report) },
+      () => if not waits_for_report and last is some(summary) {
+        reports.send(survivors, summary, report)
+      },
       () => link_next_depth(plan, survivors).into_kept(),
     )
 

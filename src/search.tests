@@ -15,7 +15,7 @@ const rough = Plan {
 
 data Report { depth: Int, survivors: List<BoxKey>, ending: Ending? }
 
-// Both ways of running have to report the same.
+// All three ways of running have to report the same.
 fn reports_of(chosen: Plan) -> List<Report> {
   var reports = List<Report>(), others = List<Report>()
   run_with_keys(chosen, (survivors, summary) => {
@@ -33,7 +33,16 @@ fn reports_of(chosen: Plan) -> List<Report> {
     others.push(Report { depth: summary.depth, survivors, ending: summary.ending })
   })
 
-  expect others == reports
+  var awaited = List<Report>()
+  run_with_keys(chosen, (survivors, summary) => {
+    awaited.push(Report {
+      depth: summary.depth,
+      survivors: survivors.list(),
+      ending: summary.ending,
+    })
+  }, waits_for_report: true)
+
+  expect others == reports and awaited == reports
   reports
 }
 
