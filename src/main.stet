@@ -4,6 +4,7 @@
 // that last. Progress goes to standard error.
 import cli
 import io
+import ./memory { room_for_rows }
 import ./options { Options }
 import ./output { Format, Totals }
 import ./search { Plan, Summary }
@@ -32,17 +33,22 @@ fn print_search(plan: Plan, format: Format, is_last_only: Bool) {
   }
 }
 
-fn print_stays(plan: Plan, flights: Flights, is_last_only: Bool) {
+fn print_stays(plan: Plan, flights: Flights, best: Int?, is_last_only: Bool) {
   io.print_error("stays of {flights} flights")
   print(output.stays_header)
   search.run_with_keys(plan, (survivors, summary) => {
     var totals: Totals? = none
     if not is_last_only or summary.ending is not none {
-      totals = output.write_stays(survivors, plan.stay_at(summary.depth, flights), print)
+      stay = plan.stay_at(summary.depth, flights)
+      totals = match best {
+        some(count) =>
+          output.write_best_stays(survivors, stay, count, room_for_rows(plan.memory), print)
+        none => output.write_stays(survivors, stay, print)
+      }
     }
 
     print_progress(plan, summary, totals)
-  })
+  }, waits_for_report: best is not none)
 }
 
 fn print(bytes: [u8]) { io.with_stdout(add => add(bytes)) }
@@ -72,10 +78,11 @@ fn print_progress(plan: Plan, summary: Summary, stays: Totals? = none) {
 
 fn main() -> u8 {
   options = cli.read<Options>("linger") catch e { return cli.report(e) }
-  (plan, description, stay_flights) = (
+  (plan, description, stay_flights, best) = (
     options.plan(),
     options.describe(),
     options.stay_flights(),
+    options.best_count(),
   ) catch mistake {
     return cli.report(cli.invalid("linger", mistake.message))
   }
@@ -83,7 +90,7 @@ fn main() -> u8 {
   io.print_error(description)
   {
     match stay_flights {
-      some(flights) => print_stays(plan, flights, options.last)
+      some(flights) => print_stays(plan, flights, best, options.last)
       none => print_search(plan, options.format else :boxes, options.last)
     }
   } catch e {

@@ -82,6 +82,17 @@ test "with --stay it prints starts, and counts them just after each depth's boxe
   })
 }
 
+test "--best prints only the best rows, and still counts them all" with scenarios {
+  with_tool(() => {
+    options = "--gm 96200 --radius 6200 --reach 12000 --speed 3 --samples 1 --flight 300ms"
+    all = run_command("{options} --depth 1 --stay 2100ms")
+    expect run_command("{options} --depth 1 --stay 2100ms --best 1") == CommandResult {
+      stdout: "{output.stays_header}1,2,-11953.125,11906.25,1.6171875,0.4453125,6471,8192,16870,16870\n",
+      stderr: all.stderr,
+    }
+  })
+}
+
 test "a depth that keeps no box still counts its stays, before it says why it stops"
     with scenarios {
   with_tool(() => {
@@ -114,6 +125,11 @@ table BadLine  | arguments: Text                                | complaint: Str
   stay_boxes   | "{moon} --stay 1d --format boxes"              | "--stay can't be used with --format"
   stay_paths   | "{moon} --format paths --stay 1d"              | "--stay can't be used with --format"
   stay_keys    | "{moon} --format keys --stay 1d"               | "--stay can't be used with --format"
+  best_alone   | "{moon} --depth 2 --best 5"                    | "--best can't be used without --stay"
+  best_keys    | "{moon} --format keys --best 0"                | "--best can't be used without --stay"
+  no_best      | "{moon} --depth 2 --stay 1d --best 0"          | "--best has to be a whole number"
+  minus_best   | "{moon} --stay 1d --best -1"                   | "--best has to be a whole number"
+  part_best    | "{moon} --stay 1d --best 2.5"                  | "--best has to be a whole number"
 }
 
 test "a bad command line is refused with its reason" with scenarios {

@@ -31,6 +31,9 @@ pub data Options {
   // in place of the boxes, print each one's safest start that stays this long, such as 30d (at most
   // 1000000 flights, and not with --format)
   stay: Span?,
+  // with --stay, print only each depth's N best rows, best first: by higher stayed, then greater
+  // nearest, then smaller key (at least 1)
+  best: Text?,
   last: Bool,  // print only the last complete depth
 } where radius < reach <= 1e9 * radius, "--reach has to be above --radius, and at most 1e9 times it"
 
@@ -40,14 +43,17 @@ pub Options is cli.Cli {
   reach as "--reach METERS",
   speed as "--speed SPEED",
   memory as "--memory SIZE",
-  format as "--format"
+  format as "--format",
+  best as "--best N"
 }
 
-pub table Mistake | message: LogLine {
-  bad_memory      | "--memory has to be a size from 4K to 64G, such as 500M"
-  too_many_steps  | "--flight is too long to count its steps"
-  stay_and_format | "--stay can't be used with --format"
-  stay_too_long   | "--stay has to be at most 1000000 flights"
+pub table Mistake   | message: LogLine {
+  bad_memory        | "--memory has to be a size from 4K to 64G, such as 500M"
+  too_many_steps    | "--flight is too long to count its steps"
+  stay_and_format   | "--stay can't be used with --format"
+  stay_too_long     | "--stay has to be at most 1000000 flights"
+  best_without_stay | "--best can't be used without --stay"
+  bad_best          | "--best has to be a whole number of at least 1"
 }
 
 pub fn Options.plan(self) -> Plan {
@@ -96,6 +102,21 @@ pub fn Options.stay_flights(self) -> Flights? {
 spec fn Options.flight_micros(self) -> Int? {
   if @flight is some(flight) { return flight.micros() }
   1_000_000 * try @flight_seconds().to_int(1)
+}
+
+// Returns how many rows each depth may print, or none if there's no --best.
+pub fn Options.best_count(self) -> Int? {
+  text = try @best
+  if @stay is none { fail Mistake.best_without_stay }
+  count = text.parse_int() catch problem {
+    if problem is :malformed or text.starts_with("-") { fail Mistake.bad_best }
+
+    // No depth has this many rows, so any greater number asks for the same ones.
+    Int.max_value()
+  }
+
+  if count < 1 { fail Mistake.bad_best }
+  count
 }
 
 // Gives the values that may have been chosen by default, as they are at the first depths.

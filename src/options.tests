@@ -8,6 +8,7 @@ const deimos = Options {
   steps: none,
   format: none,
   stay: none,
+  best: none,
   last: false,
 }
 
@@ -49,4 +50,25 @@ test "a default flight that's longer than any Duration is a whole stay" {
   reach = each(1e6, 1e24)
   slow = Options { ..deimos, gm: 1e-12, radius: reach / 2.0, reach, period: none, stay: 720h }
   expect slow.stay_flights() == 1
+}
+
+test "--best takes any whole number of at least 1, however large" {
+  staying = Options { ..deimos, stay: 1h }
+  expect deimos.best_count() is none and staying.best_count() is none
+  expect Options { ..staying, best: "1" }.best_count() == 1
+  expect Options { ..staying, best: "20" }.best_count() == 20
+  expect Options { ..staying, best: "9".repeat(30) }.best_count() == Int.max_value()
+  for text in [
+    "0",
+    "-1",
+    "-{"9".repeat(30)}",
+    "{"9".repeat(30)}.5",
+    "1.5",
+    "1e3",
+    " 1",
+    "all",
+    "",
+  ] {
+    expect Options { ..staying, best: text }.best_count() fails :bad_best
+  }
 }

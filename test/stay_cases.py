@@ -105,3 +105,47 @@ check(f"{SMALL} --depth 60 --memory 4K --last --stay 7d", """
 check(f"{PHOBOS} --depth 22 --last --stay 30d", """
     depth 22: kept 23 of 142 boxes
     depth 22: 0 of 736 samples stay, in 0 boxes""", "")
+
+check(f"{DEIMOS} --depth 6 --last --stay 30d --best 7", """
+    depth 6: 117 of 110592 samples stay, in 18 boxes""", """
+    6,94,-17285.15625,5800.78125,0.7177734375,3.4931640625,27,2048,17540,22510
+    6,120,2421.875,17578.125,3.03515625,-0.51953125,26,2048,16100,20350
+    6,71,-6914.0625,-15507.8125,-2.638671875,1.681640625,24,2048,14500,19330
+    6,97,12226.5625,-5898.4375,-1.408203125,-3.376953125,19,2048,13160,19820
+    6,121,9423.828125,24384.765625,2.59423828125,-1.49365234375,3,2048,21500,31630
+    6,99,22197.265625,-18388.671875,-1.46630859375,-3.33935546875,2,2048,25700,37060
+    6,90,-478.515625,10615.234375,3.69482421875,-0.02392578125,2,2048,10090,14890""")
+
+check(f"{LONE} --depth 3 --flight 1h --stay 10h --best 3", "", """
+    1,3,10580.56640625,-5311.5234375,1.267822265625,2.548095703125,98,8192,11750,11860
+    1,2,-11157.71484375,2211.9140625,0.629150390625,2.858642578125,90,8192,11240,11810
+    2,7,3848.14453125,10615.72265625,-2.719482421875,1.051025390625,118,8192,11030,11510
+    2,5,-10782.71484375,1480.95703125,-0.308349609375,-2.953857421875,99,8192,10510,11220
+    2,4,-6080.56640625,-9455.56640625,-2.468994140625,1.576904296875,98,8192,11230,11330
+    3,12,1713.8671875,-10666.9921875,-2.987548828125,-0.50830078125,60,4096,10790,11520
+    3,8,-8065.4296875,-6512.6953125,-2.007568359375,2.34228515625,59,4096,10230,11060
+    3,10,-8739.2578125,6161.1328125,-1.827392578125,-2.40673828125,51,4096,10440,11280""")
+
+check(f"{PHOBOS} --depth 22 --last --stay 1h --best 20", "", """
+    22,4510607,-10256.640625,-7350.390625,-4.59375,9.46875,5,32,11580,12640
+    22,4510637,-9820.703125,-7108.203125,-4.96875,9.34375,5,32,11410,12390
+    22,4512039,-11019.53125,-7192.96875,-3.9375,9.8125,4,32,11870,13160
+    22,4510622,-10256.640625,-6962.890625,-4.59375,9.46875,4,32,11510,12400
+    22,4510606,-10256.640625,-7737.890625,-4.59375,9.46875,3,32,11530,13140
+    22,4512054,-10910.546875,-6890.234375,-3.78125,9.90625,2,32,11600,13180
+    22,4510623,-10365.625,-6296.875,-4.25,9.75,2,32,11480,12270
+    22,4510605,-10607.8125,-7314.0625,-4.125,9.625,2,32,11330,12880
+    22,4510631,-9408.984375,-7229.296875,-5.40625,9.03125,2,32,11300,12340
+    22,4510628,-9844.921875,-7374.609375,-5.03125,9.15625,1,32,11350,12300
+    22,6271771,-896.09375,12327.34375,9.4375,0.9375,1,32,11270,12400
+    22,4510646,-9505.859375,-6938.671875,-5.15625,9.28125,1,32,11180,12220
+    22,4510647,-9505.859375,-6551.171875,-5.15625,9.28125,1,32,11160,12260""")
+
+check(f"{LONE} --depth 6 --last --flight 1s --stay 1s --best 5", "", """
+    6,93,-11976.5625,11976.5625,2.30859375,1.72265625,2048,2048,16940,16940
+    6,98,11976.5625,-11976.5625,-2.07421875,-1.34765625,2048,2048,16940,16940
+    6,106,11976.5625,-11976.5625,0.92578125,-1.34765625,2048,2048,16940,16940
+    6,110,11976.5625,-11976.5625,0.92578125,1.65234375,2048,2048,16940,16940
+    6,89,-11976.5625,11976.5625,2.30859375,-1.27734375,2048,2048,16930,16940""")
+
+check(f"{PHOBOS} --depth 22 --last --stay 30d --best 5", "samples stay, in 0 boxes", "")
