@@ -32,7 +32,8 @@ def peak_mb(options):
 os.sched_setaffinity(0, sorted(os.sched_getaffinity(0))[:4])
 for name, (options, limits) in SEARCHES.items():
     # A stay flies every sample, which would take hours where there are thousands in each box.
-    outputs = ["--format boxes", "--format paths"] + ["--stay 1s"] * ("--samples" not in options)
+    stays = ["--stay 1s", "--stay 1s --best 1000000000"]
+    outputs = ["--format boxes", "--format paths"] + stays * ("--samples" not in options)
     for limit_mb in limits:
         for output in outputs:
             peak = peak_mb(f"{options} --depth 60 --memory {limit_mb}M {output}")
