@@ -4,7 +4,7 @@ import ./key_list { KeyList }
 import ./keys { BoxKey, Depth }
 import ./landing { Halves, Model }
 import ./links { Links }
-import ./memory { fits_estimate }
+import ./memory { bytes_to_halve, fits_estimate, room_for_rows }
 import ./pruning
 import ./twins
 
@@ -82,4 +82,14 @@ pub proof fn packing_fits_estimate(parents: KeyList, kept: [links.Marks]) {
       parents.size,
     )
   }
+}
+
+// While --best sorts its rows, the search has only a depth's keys and the marks that they came
+// from.
+pub proof fn rows_fit_limit(survivors: KeyList, parent_count: Size, limit: Size) {
+  require survivors.size <= 2 * parent_count, bytes_to_halve(parent_count) <= limit
+  claim 80 * room_for_rows(limit)
+      + survivors.bytes()
+      + 4 * (2 * parent_count / links.row_length + 1)
+    <= limit + 528
 }

@@ -12,6 +12,6 @@ pub spec fn fits_estimate(bytes: Int, survivor_count: Size) -> Bool {
   bytes <= bytes_to_halve(survivor_count) + 4400
 }
 
-// How many rows --best may hold, while the search waits and has only its keys. A row takes 40
-// bytes, and the keys take at most a little over half of the limit.
-pub fn room_for_rows(limit: Size) -> Size { limit / 100 }
+// How many rows --best may hold, while the search waits and has only its keys. Those take up to a
+// little over half of the limit. A row takes 40 bytes, and as much again while it's sorted.
+pub fn room_for_rows(limit: Size) -> Size { limit / 200 }

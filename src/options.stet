@@ -106,6 +106,17 @@ spec fn Options.flight_micros(self) -> Int? {
 
 // Returns how many rows each depth may print, or none if there's no --best.
 pub fn Options.best_count(self) -> Int? {
+  claim if succeeds { (result is none) == (@best is none) }
+  claim if @best is some(text) {
+    succeeds == (@stay is not none and parsed_int(text) is some(number) and number >= 1)
+  } else {
+    succeeds
+  }
+
+  claim if succeeds and result is some(count) and @best is some(text) {
+    parsed_int(text) is some(number) and count == min(number, Int.max_value())
+  }
+
   text = try @best
   if @stay is none { fail Mistake.best_without_stay }
   count = text.parse_int() catch problem {

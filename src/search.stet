@@ -122,6 +122,10 @@ pub fn run_with_keys<E>(
     invariant survivors.depth == depth - 1
 
     if waits_for_report and last is some(summary) { reports.send(survivors, summary, report) }
+
+    // A report that's waited for is over before the next depth takes any memory.
+    prove if waits_for_report { reports.latest == survivors }
+
     (_, kept) = parallel.both_complete(
       () => if not waits_for_report and last is some(summary) {
         reports.send(survivors, summary, report)

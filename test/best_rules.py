@@ -35,9 +35,9 @@ def check(options, counts, cores=None):
 assert check(f"{TIGHT} --depth 60", [1, 20, 10 ** 30]) > 20
 check(f"{TIGHT} --depth 21", [20], cores="1")
 
-# These stop at the memory limit, which has room for a row in each 100 bytes. So the rows take
+# These stop at the memory limit, which has room for a row in each 200 bytes. So the rows take
 # several rounds, and many of them tie.
-for memory, room in [("4K", 40), ("300K", 3072)]:
+for memory, room in [("4K", 20), ("300K", 1536)]:
     options = f"{DEIMOS} --samples 1 --flight 1h --stay 1s --depth 60 --memory {memory}"
     assert check(options, [room + 1, 10 ** 9]) > 2 * room
     check(f"{options} --last", [room - 1, room, 2 * room])
