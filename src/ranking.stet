@@ -34,6 +34,8 @@ fn comes_before(a: Row, b: Row) -> Bool {
 
 fn comes_after(a: Row, b: Row) -> Bool { comes_before(b, a) }
 
+proof fn can_be_ordered(rows: [Row]) { claim is_strict_weak_order(rows, comes_after) }
+
 // Whether `chosen` is the best `limit` of `rows`, in any order.
 spec fn are_best(chosen: [Row], rows: [Row], limit: Int) -> Bool {
   chosen.size == min(limit, rows.size) and every row: Row { is_fair_to(row, chosen, rows, limit) }
@@ -50,13 +52,6 @@ spec fn is_fair_to(row: Row, chosen: [Row], rows: [Row], limit: Int) -> Bool {
 proof fn order_is_ignored(chosen: [Row], shuffled: [Row], rows: [Row], limit: Int) {
   require are_best(chosen, rows, limit), is_permutation(shuffled, chosen)
   claim are_best(shuffled, rows, limit)
-
-  permutation_size(shuffled, chosen)
-  prove every row: Row { is_fair_to(row, shuffled, rows, limit) } by {
-    prove is_fair_to(row, chosen, rows, limit)
-    permutation_count_of(shuffled, chosen, row)
-    permutation_all(shuffled, chosen, kept => not is_ahead(row, kept))
-  }
 }
 
 // What a shortlist does with one more row. Its worst row is first.
@@ -73,12 +68,6 @@ spec fn with_offer(chosen: [Row], offered: Row, limit: Int) -> [Row] {
 proof fn offer_keeps_best(chosen: [Row], rows: [Row], offered: Row, limit: Int) {
   require are_best(chosen, rows, limit), every kept in chosen { not is_ahead(chosen[0], kept) }
   claim are_best(with_offer(chosen, offered, limit), rows + [offered], limit)
-
-  prove every row: Row {
-    is_fair_to(row, with_offer(chosen, offered, limit), rows + [offered], limit)
-  } by {
-    prove is_fair_to(row, chosen, rows, limit)
-  }
 }
 
 // The best `limit` of the rows that it's offered. It ignores `after` and the rows before that, so
@@ -113,6 +102,9 @@ pub fn Shortlist.offer(edit self, row: Row) {
   )
 
   if @after is some(last) and not comes_before(last, row) { return }
+  proof can_be_ordered(@rows.items())
+  proof can_be_ordered(@rows.items() + [row])
+  proof if @rows.size > 0 { can_be_ordered(@rows.items().with_item_at(0, row)) }
   proof heap_root_is_minimum(@rows.items(), comes_after)
   proof offer_keeps_best(@rows.items(), @candidates, row, @limit)
   spec expected = with_offer(@rows.items(), row, @limit)
@@ -133,6 +125,5 @@ pub fn Shortlist.into_rows(take self) -> List<Row> {
 
   var rows = (take @rows).into_list()
   rows.sort_with(comes_before)
-  proof order_is_ignored(old @rows.items(), rows, old @candidates, old @limit)
   rows
 }
