@@ -1,6 +1,7 @@
 #!/usr/bin/env python3
 """Measures the built program's peak memory at several limits. The peak depends a little on the
-machine, so run this by hand, as `PROGRAM=tmp/main slow/peak_memory.py`, after `stet build`."""
+machine, so run this by hand, as `PROGRAM=tmp/main slow/peak_memory.py`, after `stet build`. It takes
+about 20 minutes."""
 import os
 import subprocess
 
