@@ -50,3 +50,49 @@ aren't bugs. But each could hurt a user. Deimos and Phobos mean README.md's sear
 4. **An empty result exits with 0.** With `--last`, a search that runs out of boxes prints only the
    header, and the depths before it are lost. Only standard error says why, so a script could take
    item 3's search to mean that nothing lingers.
+
+## 2027-01-09, at b5301d1
+**No bug found.** This review looks where the one above didn't, and its four questions are still open.
+
+### What I tried
+- Depths past 34, against a new plain search in C with the same arithmetic. All 5.6 million paths of
+  28 searches matched. Those ended at depths 36 to 60, ten of them at 60. The last depth's
+  boxes matched too, as did 1.6 million rows of `--stay` past depth 34, in 19 of them, and their order
+  under `--best`. Two searches to depth 12, with `--samples` of 3,001 and 4,096, also matched.
+- A build with `--no-avx512`, which gave the same paths and `--best` rows in those deep searches.
+  I had only four x86-64 cores, so more cores and other kinds of processor are still untried.
+- Output to a terminal, a non-blocking pipe, a reader that stalls for two minutes, and a pipe or file
+  shared with standard error, and a run that's paused and resumed. No row was lost or garbled. A file
+  that's cut off one byte short gives exit code 1. SIGINT, SIGTERM and SIGHUP end it at once, and
+  never with 0.
+- About 90 ways to write a time, a length or an option, such as `1d6h18m`, `6M`, `30:18`, `40km` and
+  `40,000`. Each was read rightly or refused. `--stay 6m` is six minutes, and not months.
+- Stays with no `--period`, against Kepler's exact ellipses. None of 12,254 starts hits the moon,
+  and `nearest` was within 0.13%. With a `--reach` of 100 to 1,000 km at Deimos and Phobos, the finer
+  solver lost at most 1 in 100 of the starts that I flew again.
+- A `--speed` half as high again as the default, in six searches. It printed no start beyond the
+  default's limit.
+- Times, with flights from 1 s to 5 days, a reach of up to 10,000 km and stays of a year. I saw none
+  that was out of proportion to the flying that it asked for.
+
+### For the owner to decide
+README.md and the ticket allow both of these, so they aren't bugs. Each uses README.md's Deimos search.
+
+1. **A longer `--flight` also removes orbits that really last.** README.md advises it for removing
+   boxes that hold no lasting orbit, and doesn't name this cost. I took the 4,558 starts of
+   `--last --stay 1y` that the finer solver also finds to last a year, and counted those that are in
+   no kept box. Nothing warns of the loss.
+
+   | `--flight` | default | 1d | 5d | 30d | 5d, with `--samples 64` |
+   |-|-|-|-|-|-|
+   | Lost by depth 20 | 0 | 142 | 387 | 568 | 94 |
+   | Lost by depth 28 | 27 | 283 | 652 | 906 | 150 |
+
+   The starts come from the default's depth 20, so its 0 is a given. Should README.md advise more
+   `--samples` along with a longer flight?
+2. **A generous `--reach` hides the orbits that are near the moon.** Someone may widen it to be safe.
+   With `--last --stay 30d`, the rows whose `farthest` is under 40 km fall from 4,641 of 4,648 to 99
+   of 1,786 with `--reach 200000`, and to none of 1,170 with `--reach 1000000`. With `--reach 200000`
+   and `--best 20`, no row comes within 71 km of Deimos, so those mostly just follow it around Mars.
+   The boxes suffer too: with `--reach 500000`, 402 of item 1's starts are in no kept box at depth 28.
+   Should README.md say to keep `--reach` as small as the mission allows?
