@@ -22,10 +22,12 @@ None.
     time. Every such sample is counted, so a longer `--stay` never raises a box's `stayed`.
 11. `--stay` never changes which boxes are kept, or the depth where the search stops.
 12. With `--stay 30d` and otherwise default options, at depths 20 and 24 of README.md's Deimos and
-    Phobos searches, a separate, finer solver finds that over 98 printed starts in 100 really stay.
+    Phobos searches, a separate, finer solver finds that over 998 printed starts in 1,000 really stay.
 13. At each depth, `--best N` gives me just the first N of the rows that I'd get without it, once
     those are in order of higher `stayed`, then greater `nearest` as it's printed, then smaller key.
 14. `--best` never changes standard error, which boxes are kept, or the depth where the search stops.
+15. Every start that I'm given stays both with its depth's steps and with four times as many, and no
+    safer sample of its box does.
 
 The rows of `--stay` are starts that are chosen from the kept boxes. Rule 1, and rule 9's "same
 boxes", go on being about the kept boxes. Rules 4, 5, 7 and the rest of 9 cover those rows too,

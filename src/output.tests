@@ -1,5 +1,5 @@
 import random
-import ./gravity { Flight, Moon }
+import ./gravity { Batch, Extremes, Flight, Moon, State }
 import ./key_list { KeyList }
 import ./landing { Model }
 
@@ -105,6 +105,55 @@ test "a stay's rows and totals leave out the boxes where nothing stays" {
   totals = write_stays(KeyList.of(5, [0b10_0000, 0b11_1001]), stay, piece => bytes.extend(piece))
   expect bytes.utf8_lossy() == "5,57,768,512,-1,-1,1,1,189.7,923\n"
   expect totals == Totals { tried: 2, stayed: 1, boxes: 1 }
+}
+
+// Flies one start by itself. Returns how near it comes, in meters, or none if it's lost.
+fn nearest_approach(start: State, flight: Flight, flights: Int) -> F64? {
+  var batch = Batch {}, extremes = Extremes {}
+  batch.set(0, start)
+  for _ in 0..flights {
+    if flight.advance_measuring(edit batch, edit extremes) & 1 == 1 { return none }
+  }
+
+  min(start[0].hypot(start[1]), extremes.nearest[0].sqrt() * flight.length_unit)
+}
+
+type Few = Int where 1 <= it <= 3
+
+// These steps are so long that many a path only stays because of their error.
+test "a printed start stays with both counts of steps, and no safer sample of its box does" (
+  steps: Few,
+  flights: Few,
+  seed: u64,
+) {
+  var rng = random.new(seed)
+  moon = Moon { gm: 96_200.0, radius: 6200.0, turn_rate: 1e-4 * rng.float() }
+  region = Region { reach: 8000.0 + 8000.0 * rng.float(), speed: 4.0 }
+  seconds = 1200.0 * F64(steps) * (1.0 + rng.float())
+  own = Flight.new(moon, region.reach, seconds, steps)
+  finer = Flight.new(moon, region.reach, seconds, 4 * steps)
+  (depth, samples) = (1 + rng.below(16), 1 + rng.below(40))
+  boxes = Set.of(List.filled_by(12, _ => u64((1 << depth) + rng.below(1 << depth)))).keys().sorted()
+
+  var expected = List<Text>()
+  for key in boxes {
+    var stayed = 0, safest: (State, F64)? = none
+    for sample in 0..samples {
+      start = region.sample(key, depth, sample)
+      nearest = nearest_approach(start, own, flights) else continue
+      stayed += 1
+      if safest is some((_, best)) and nearest <= best { continue }
+      if nearest_approach(start, finer, flights) is not none { safest = (start, nearest) }
+    }
+
+    ([x, y, vx, vy], nearest) = safest else continue
+    expected.push("{depth},{key},{x},{y},{vx},{vy},{stayed},{samples},{to_four_digits(nearest)}")
+  }
+
+  var bytes = List<u8>()
+  stay = Stay { model: Model { region, flight: own }, samples, flights }
+  _ = write_stays(KeyList.of(depth, boxes), stay, piece => bytes.extend(piece))
+  expect bytes.utf8_lossy().lines().map(row => "{row.cut_last(',').0}") == expected
 }
 
 // The plain version sorts all of the printed rows, by their text alone.

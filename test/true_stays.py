@@ -38,7 +38,7 @@ def check(moon, depth):
     print(f"depth {depth}: {len(errors)} of {len(rows)} starts stay ({len(errors) / len(rows):.2%}). "
           f"Half of those have distances within {percentiles[49]:.0f} m, 99 in 100 within "
           f"{percentiles[98]:.0f} m, and all within {max(errors):.0f} m")
-    assert 100 * len(errors) > 98 * len(rows)
+    assert 1000 * len(errors) > 998 * len(rows)
     assert percentiles[49] < 60 and percentiles[98] < 300
 
 
