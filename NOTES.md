@@ -19,7 +19,8 @@ None.
 9. A depth's boxes and paths are the same however deep I asked to go, and whether or not the memory
    limit stopped the search later. Every format has the same boxes.
 10. With `--stay`, every start that I'm given is a sample of a kept box, and stays for the whole
-    time. Every such sample is counted, so a longer `--stay` never raises a box's `stayed`.
+    time. Every sample that stays with that depth's steps is counted, so a longer `--stay` never
+    raises a box's `stayed`.
 11. `--stay` never changes which boxes are kept, or the depth where the search stops.
 12. With `--stay 30d` and otherwise default options, at depths 20 and 24 of README.md's Deimos and
     Phobos searches, a separate, finer solver finds that over 998 printed starts in 1,000 really stay.
@@ -52,8 +53,8 @@ with or without `--best`.
   depth's steps. It's refused with any `--format`, or if it isn't above 0 or is over 1,000,000 flights.
 - A stay is flown from every sample that the search allows a kept box. It may pass through removed
   boxes, and `--speed` only limits its start.
-- A box's safest start is the one whose `nearest` is greatest before rounding, or the earlier sample
-  in a tie.
+- Of two starts, the safer is the one whose `nearest` is greater before rounding, with that depth's
+  own steps, or the earlier sample in a tie.
 - A `nearest` or `farthest` that's halfway between two numbers of four digits is rounded up.
 - `--best` is refused without `--stay`, or if N isn't a whole number of at least 1. N has no upper
   limit.

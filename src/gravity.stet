@@ -62,6 +62,11 @@ pub type Flight {
   pub readonly turn: F64,
   turn_cos: F64,
   turn_sin: F64,
+
+  // These are as `new` was given them.
+  moon: Moon,
+  reach_meters: F64,
+  seconds: F64,
 }
 
 // A path is lost if it touches the moon, or if x or y gets farther than `reach` from 0.
@@ -81,8 +86,14 @@ pub fn Flight.new(moon: Moon, reach: F64, seconds: F64, steps: Int) -> Flight {
     turn,
     turn_cos: (1.0 - turn * turn) / (1.0 + turn * turn),
     turn_sin: 2.0 * turn / (1.0 + turn * turn),
+    moon,
+    reach_meters: reach,
+    seconds,
   }
 }
+
+// The same flight, in four times the steps.
+pub fn Flight.finer(self) -> Flight { Flight.new(@moon, @reach_meters, @seconds, 4 * @steps) }
 
 // Moves each lane to the end of its flight. Returns a mask with a bit for each lane that was lost
 // on the way, and whose numbers then mean nothing. No lane's result depends on the others.

@@ -61,8 +61,11 @@ fn print_progress(plan: Plan, summary: Summary, stays: Totals? = none) {
   }
 
   io.print_error("depth {depth}: kept {kept} of {halves} boxes")
-  if stays is some(Totals { tried, stayed, boxes }) {
+  if stays is some(Totals { tried, stayed, boxes, rows }) {
     io.print_error("depth {depth}: {stayed} of {tried} samples stay, in {boxes} boxes")
+    if rows < boxes {
+      io.print_error("depth {depth}: finer steps leave no start in {boxes - rows} of those boxes")
+    }
   }
 
   match ending {

@@ -54,8 +54,9 @@ pub fn write_paths<E>(level: Level, region: Region, add: nonblocking fn([u8]) fa
   )
 }
 
-// One depth's samples, those of them that stay, and the boxes that those are in.
-pub data Totals { tried: Size, stayed: Size = 0, boxes: Size = 0 }
+// One depth's samples, those of them that stay, the boxes that those are in, and how many of the
+// boxes have a row.
+pub data Totals { tried: Size, stayed: Size = 0, boxes: Size = 0, rows: Size = 0 }
 
 pub fn write_stays<E>(survivors: KeyList, stay: Stay, add: nonblocking fn([u8]) fails E) -> Totals {
   find_rows(survivors, stay, rows => write_rows(rows, survivors.depth, stay, add))
@@ -79,7 +80,7 @@ pub fn write_best_stays<E>(
     best = shortlist.into_rows()
     write_rows(best, survivors.depth, stay, add)
     written += best.size
-    if written == min(count, totals.boxes) { return totals }
+    if written == min(count, totals.rows) { return totals }
     last = some(best.last() else panic("a stay gave other rows when it was flown again"))
   }
 }
@@ -88,21 +89,24 @@ pub fn write_best_stays<E>(
 fn find_rows<E>(survivors: KeyList, stay: Stay, report: nonblocking fn([Row]) fails E) -> Totals {
   var totals = Totals { tried: survivors.size * stay.samples }
   stay.tally(survivors, tallies => {
+    rows = tallies.filter_map(row_of)
     totals.stayed += tallies.sum(tally => tally.stayed)
     totals.boxes += tallies.size
-    report(tallies.map(row_of))
+    totals.rows += rows.size
+    report(rows)
   })
 
   totals
 }
 
-fn row_of(tally: Tally) -> Row {
+fn row_of(tally: Tally) -> Row? {
+  safest = try tally.safest
   Row {
     key: tally.key,
     stayed: tally.stayed,
-    sample: tally.safest.sample,
-    nearest: to_four_digits(tally.safest.nearest),
-    farthest: to_four_digits(tally.safest.farthest),
+    sample: safest.sample,
+    nearest: to_four_digits(safest.nearest),
+    farthest: to_four_digits(safest.farthest),
   }
 }
 

@@ -104,7 +104,7 @@ test "a stay's rows and totals leave out the boxes where nothing stays" {
   var bytes = List<u8>()
   totals = write_stays(KeyList.of(5, [0b10_0000, 0b11_1001]), stay, piece => bytes.extend(piece))
   expect bytes.utf8_lossy() == "5,57,768,512,-1,-1,1,1,189.7,923\n"
-  expect totals == Totals { tried: 2, stayed: 1, boxes: 1 }
+  expect totals == Totals { tried: 2, stayed: 1, boxes: 1, rows: 1 }
 }
 
 // Flies one start by itself. Returns how near it comes, in meters, or none if it's lost.
@@ -189,6 +189,19 @@ test "the best rows are the first of them all, however few there's room for" (
   (count, room) = (1 + rng.below(boxes.size + 1), 1 + rng.below(boxes.size + 1))
   var all = List<u8>(), best = List<u8>()
   totals = write_stays(survivors, stay, piece => all.extend(piece))
+  expect write_best_stays(survivors, stay, count, room, piece => best.extend(piece)) == totals
+  expect best.utf8_lossy() == plain_best(all.utf8_lossy(), count).map(row => "{row}\n").join("")
+}
+
+test "the best rows leave out the boxes that finer steps leave no start in" {
+  flight = Flight.new(Moon { gm: 96_200.0, radius: 6200.0, turn_rate: 0.0 }, 8000.0, 3600.0, 2)
+  model = Model { region: Region { reach: 8000.0, speed: 4.0 }, flight }
+  stay = Stay { model, samples: 4096, flights: 5 }
+  survivors = KeyList.of(4, List.filled_by(16, i => u64(16 + i)))
+  (count, room) = each((7, 7), (8, 7), (9, 2))
+  var all = List<u8>(), best = List<u8>()
+  totals = write_stays(survivors, stay, piece => all.extend(piece))
+  expect totals == Totals { tried: 65_536, stayed: 54, boxes: 9, rows: 7 }
   expect write_best_stays(survivors, stay, count, room, piece => best.extend(piece)) == totals
   expect best.utf8_lossy() == plain_best(all.utf8_lossy(), count).map(row => "{row}\n").join("")
 }

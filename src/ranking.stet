@@ -5,7 +5,7 @@ import ./sobol
 // In meters, and already rounded as it's printed.
 pub type Distance = F64 where it >= 0.0
 
-// How many of a box's samples stay, and the safest of them.
+// How many of a box's samples stay, and the box's start.
 pub data Row {
   key: BoxKey,
   stayed: Size,

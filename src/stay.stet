@@ -3,6 +3,7 @@
 // A depth's samples are numbered in order of box, and shared out in jobs. So a job may have many
 // small boxes, or a part of a large one.
 import parallel
+import ./contest { Contest, Start }
 import ./gravity { Batch, Extremes, Flight, State, lanes }
 import ./key_list { KeyList }
 import ./keys { BoxKey, Depth }
@@ -22,11 +23,8 @@ const jobs_at_once = 64
 // What one depth's boxes are put through.
 pub data Stay { model: Model, samples: Size, flights: Flights } where samples > 0
 
-// A sample that stays. Its distances are from the moon's center, in meters.
-pub data Start { sample: sobol.Number, nearest: F64, farthest: F64 }
-
-// How many of a box's samples stay, and the safest of them.
-pub data Tally { key: BoxKey, stayed: Size, safest: Start }
+// How many of a box's samples stay, and the safest of those that also stay with finer steps.
+pub data Tally { key: BoxKey, stayed: Size, safest: Start? }
 
 spec fn Stay.is_sample(self, survivors: KeyList, key: BoxKey, sample: Int) -> Bool {
   survivors.boxes.has(key) and sample < @samples
@@ -34,7 +32,9 @@ spec fn Stay.is_sample(self, survivors: KeyList, key: BoxKey, sample: Int) -> Bo
 
 spec fn Stay.are_of(self, survivors: KeyList, tallies: [Tally]) -> Bool {
   every tally in tallies {
-    @is_sample(survivors, tally.key, tally.safest.sample) and tally.stayed > 0
+    survivors.boxes.has(tally.key)
+      and tally.stayed > 0
+      and if tally.safest is some(start) { start.sample < @samples }
   }
 }
 
@@ -80,18 +80,22 @@ fn add(edit tallies: List<Tally>, later: Tally) {
     stayed_in(tallies, key) == stayed_in(old tallies, key) + stayed_in([later], key)
   }
 
-  // A box's start only gives way to one that keeps farther from the moon.
+  // A box takes the first start that it's given, and that only gives way to one that keeps farther
+  // from the moon.
   claim if (old tallies).last() is some(earlier) and earlier.key == later.key {
     tallies.size == old tallies.size
-      and identical(
-        tallies[tallies.size - 1].safest,
-        if later.safest.nearest > earlier.safest.nearest { later.safest } else { earlier.safest },
-      )
+      and identical(tallies[tallies.size - 1].safest, match (earlier.safest, later.safest) {
+        (some(held), some(offered)) if offered.nearest > held.nearest => later.safest
+        (some(_), _) => earlier.safest
+        (none, _) => later.safest
+      })
   }
 
   if edit tallies.last() is some(earlier) and earlier.key == later.key {
     earlier.stayed += later.stayed
-    if later.safest.nearest > earlier.safest.nearest { earlier.safest = later.safest }
+    offered = later.safest else return
+    if earlier.safest is some(held) and not offered.nearest > held.nearest { return }
+    earlier.safest = offered
   } else {
     tallies.push(later)
   }
@@ -124,14 +128,55 @@ fn Stay.tally_part(self, survivors: KeyList, first: Size, end: Size) -> List<Tal
     fly_on(@model.flight, edit paths)
   }
 
-  var tallies = List<Tally>()
-  for path in paths {
-    invariant @are_of(survivors, tallies)
+  var contests = paths.chunks_by(path => path.key).map(own => {
+    Contest.new(own[0].key, own.map(path => @measure(path, survivors.depth)))
+  })
 
-    add(edit tallies, Tally { key: path.key, stayed: 1, safest: @measure(path, survivors.depth) })
+  @decide(edit contests, survivors.depth)
+  contests.map(box => Tally { key: box.key, stayed: box.starts.size, safest: box.winner() })
+}
+
+// Flies each box's safest starts with finer steps, until one stays or none is left. A batch takes
+// as long however full it is, so a few boxes each try several at once.
+fn Stay.decide(self, edit contests: [Contest], depth: Depth) {
+  loop {
+    open = contests.count(box => box.is_open())
+    if open == 0 { return }
+    share = max(lanes / open, 1)
+    var points = List<State>()
+    for box in contests {
+      for start in box.next(share) {
+        points.push(@model.region.sample(box.key, depth, start.sample))
+      }
+    }
+
+    verdicts = @fly_finer(points)
+    var first: Size = 0
+    for edit box in contests {
+      end = first + box.next(share).size
+      box.record(verdicts[first..end])
+      first = end
+    }
+  }
+}
+
+// Returns whether each point stays. A path has just stayed with the depth's own steps, so there
+// can't be so many that four times their count overflows.
+fn Stay.fly_finer(self, points: [State]) -> List<Bool> {
+  flight = @model.flight.finer()
+  var verdicts = List<Bool>()
+  for group in points.chunks(lanes) {
+    var batch = Batch {}, lost: u32 = 0
+    for k, point in group { batch.set(k, point) }
+    for _ in 0..@flights {
+      if lost == u32.max_value() { break }
+      lost |= flight.advance(edit batch)
+    }
+
+    for k in 0..group.size { verdicts.push((lost >> k) & 1 == 0) }
   }
 
-  tallies
+  verdicts
 }
 
 // Takes each path through one more flight, and drops those that are lost. So the next flight's

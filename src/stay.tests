@@ -11,6 +11,8 @@ fn Stay.tallies(self, survivors: KeyList) -> List<Tally> {
   found
 }
 
+fn Tally.start(self) -> Start { @safest else panic("the box has no start") }
+
 // The plain version flies one sample at a time.
 fn Stay.plain_start(self, key: BoxKey, depth: Depth, sample: Int) -> Start? {
   start = @model.region.sample(key, depth, sample)
@@ -28,20 +30,26 @@ fn Stay.plain_start(self, key: BoxKey, depth: Depth, sample: Int) -> Start? {
   Start { sample, nearest: distances[0], farthest: distances[2] }
 }
 
+// This is only for a `rough_stay`.
 fn Stay.plain_tallies(self, survivors: KeyList) -> List<Tally> {
+  finer = rough_stay(@samples, @flights, steps: 4 * @model.flight.steps)
   survivors.list().filter_map(key => {
     starts = List
       .filled_by(@samples, sample => sample)
       .filter_map(sample => @plain_start(key, survivors.depth, sample))
-    safest = try starts.sorted_by(start => (-start.nearest, start.sample)).first()
+    if starts.is_empty() { return none }
+    safest = starts
+      .filter(start => finer.plain_start(key, survivors.depth, start.sample) is not none)
+      .sorted_by(start => (-start.nearest, start.sample))
+      .first()
     Tally { key, stayed: starts.size, safest }
   })
 }
 
-fn rough_stay(samples: Size, flights: Flights) -> Stay {
+fn rough_stay(samples: Size, flights: Flights, steps: Int = 2) -> Stay {
   region = Region { reach: 30_000.0, speed: 4.0 }
   Stay {
-    model: Model { region, flight: Flight.new(deimos, 30_000.0, 2500.0, 2) },
+    model: Model { region, flight: Flight.new(deimos, 30_000.0, 2500.0, steps) },
     samples,
     flights,
   }
@@ -78,6 +86,19 @@ test "so they are when boxes are split between jobs, or jobs between reports" {
   expect tallies.size > box_count / 4 and tallies == stay.plain_tallies(survivors)
 }
 
+test "a box's start may come from any of its jobs, whatever finer steps leave of the others" {
+  (safe, safer) = (
+    Start { sample: 0, nearest: 7.0, farthest: 9.0 },
+    Start { sample: 1, nearest: 8.0, farthest: 9.0 },
+  )
+  found: [Start?; 3] = [each(none, safe, safer), each(none, safe, safer), each(none, safe, safer)]
+  var tallies = List<Tally>()
+  for safest in found { add(edit tallies, Tally { key: 5, stayed: 2, safest }) }
+
+  safest = found.filter_map(start => start).max_by(start => start.nearest)
+  expect tallies == [Tally { key: 5, stayed: 6, safest }]
+}
+
 // There's no gravity, and nothing moves far enough to change its place.
 fn still_stay(samples: Size) -> Stay {
   flight = Flight.new(Moon { gm: 0.0, radius: 1.0, turn_rate: 0.0 }, 1024.0, 1e-9, 1)
@@ -99,7 +120,7 @@ test "a box that's split between reports has one tally, with all of its samples"
       x.hypot(y)
     })
 
-    expect distances.max() is some(most) and tally.safest.nearest.is_near(most, 1e-9)
+    expect distances.max() is some(most) and tally.start().nearest.is_near(most, 1e-9)
   }
 }
 
@@ -116,7 +137,7 @@ test "a tie goes to the earlier sample" (seed: u64) {
   }
 
   tallies = stay.tallies(KeyList.of(4, [0b1_0000, 0b1_1111]))
-  expect tallies.map(tally => (tally.stayed, tally.safest.sample)) == [(3, 1), (3, 1)]
+  expect tallies.map(tally => (tally.stayed, tally.start().sample)) == [(3, 1), (3, 1)]
 }
 
 test "a path is lost in whichever flight it leaves or hits the moon" {
@@ -128,10 +149,10 @@ test "a path is lost in whichever flight it leaves or hits the moon" {
 
   [inward, outward] = Stay { model, samples: 1, flights: 5 }.tallies(survivors) else panic("lost")
   for (distance, x) in [
-    (inward.safest.nearest, 12.0),
-    (inward.safest.farthest, 512.0),
-    (outward.safest.nearest, 512.0),
-    (outward.safest.farthest, 1012.0),
+    (inward.start().nearest, 12.0),
+    (inward.start().farthest, 512.0),
+    (outward.start().nearest, 512.0),
+    (outward.start().farthest, 1012.0),
   ] {
     expect distance.is_near(x.hypot(x), 1e-9)
   }
