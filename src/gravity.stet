@@ -93,7 +93,11 @@ pub fn Flight.new(moon: Moon, reach: F64, seconds: F64, steps: Int) -> Flight {
 }
 
 // The same flight, in four times the steps.
-pub fn Flight.finer(self) -> Flight { Flight.new(@moon, @reach_meters, @seconds, 4 * @steps) }
+pub fn Flight.finer(self) -> Flight {
+  claim result.steps == 4 * @steps
+
+  Flight.new(@moon, @reach_meters, @seconds, 4 * @steps)
+}
 
 // Moves each lane to the end of its flight. Returns a mask with a bit for each lane that was lost
 // on the way, and whose numbers then mean nothing. No lane's result depends on the others.

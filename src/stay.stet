@@ -128,12 +128,30 @@ fn Stay.tally_part(self, survivors: KeyList, first: Size, end: Size) -> List<Tal
     fly_on(@model.flight, edit paths)
   }
 
-  var contests = paths.chunks_by(path => path.key).map(own => {
-    Contest.new(own[0].key, own.map(path => @measure(path, survivors.depth)))
-  })
-
+  var contests = @contests_of(paths, survivors.depth)
   @decide(edit contests, survivors.depth)
   contests.map(box => Tally { key: box.key, stayed: box.starts.size, safest: box.winner() })
+}
+
+fn Stay.contests_of(self, paths: [Path], depth: Depth) -> List<Contest> {
+  // No sample is dropped, counted twice or given to another box.
+  claim every key: BoxKey {
+    entered_in(result, key) == paths.count(path => path.key == key)
+  }
+
+  boxes = paths.chunks_by(path => path.key)
+  contests = boxes.map(own => Contest.new(own[0].key, own.map(path => @measure(path, depth))))
+  prove every key: BoxKey {
+    entered_in(contests, key) == paths.count(path => path.key == key)
+  } by {
+    sum_by_pieces(paths, boxes, path => if path.key == key { 1 } else { 0 })
+  }
+
+  contests
+}
+
+spec fn entered_in(contests: [Contest], key: BoxKey) -> Int {
+  contests.sum(box => if box.key == key { box.starts.size } else { 0 })
 }
 
 // Flies each box's safest starts with finer steps, until one stays or none is left. A batch takes
@@ -163,6 +181,8 @@ fn Stay.decide(self, edit contests: [Contest], depth: Depth) {
 // Returns whether each point stays. A path has just stayed with the depth's own steps, so there
 // can't be so many that four times their count overflows.
 fn Stay.fly_finer(self, points: [State]) -> List<Bool> {
+  claim before Flight.advance(used, _) { used.steps == 4 * @model.flight.steps }
+
   flight = @model.flight.finer()
   var verdicts = List<Bool>()
   for group in points.chunks(lanes) {
