@@ -33,6 +33,20 @@ test "a flight whose steps can't be counted is refused" {
   expect Options { ..deimos, gm: 1e24, radius: 0.001, flight: 1h }.plan() fails :too_many_steps
 }
 
+test "a mistyped reach is refused, and doesn't start a search that never ends" {
+  expect Options { ..deimos, period: none, reach: 6.2e12 }.plan() fails :too_many_steps
+}
+
+test "a default count may be 100,000,000 and no more, but a given one may be anything" {
+  // This takes eight steps a second.
+  small = Options { ..deimos, gm: 0.5, radius: 1.0, reach: 1.25, period: none }
+  expect Options { ..small, flight: 12_500_000s }.plan().steps == :growing(100_000_000)
+  expect Options { ..small, flight: 12_500_000s + 1us }.plan() fails :too_many_steps
+  expect Options { ..small, flight: 12_500_001s }.plan() fails :too_many_steps
+  steps = each(1, 100_000_008, Int.max_value())
+  expect Options { ..small, flight: 12_500_001s, steps }.plan().steps == :fixed(steps)
+}
+
 test "a stay is rounded up to whole flights, and an exact multiple isn't rounded" {
   expect deimos.stay_flights() is none
   expect Options { ..deimos, stay: 720h }.stay_flights() == 115
