@@ -29,6 +29,7 @@ None.
 14. `--best` never changes standard error, which boxes are kept, or the depth where the search stops.
 15. Every start that I'm given stays both with its depth's steps and with four times as many, and no
     safer sample of its box does.
+16. No search begins with over 100,000,000 steps in a flight, unless I gave that count by `--steps`.
 
 The rows of `--stay` are starts that are chosen from the kept boxes. Rule 1, and rule 9's "same
 boxes", go on being about the kept boxes. Rules 4, 5, 7 and the rest of 9 cover those rows too,

@@ -57,6 +57,16 @@ pub table Mistake   | message: LogLine {
 }
 
 pub fn Options.plan(self) -> Plan {
+  // No search begins with over 100,000,000 steps in a flight, unless it was given that count.
+  claim if succeeds {
+    match @steps {
+      some(count) => result.steps == :fixed(count)
+      none => result.steps is :growing(first) and first <= 100_000_000
+    }
+  }
+
+  claim if @steps is not none and fails { fails :bad_memory }
+
   bytes = settings.SizeBase.binary.parse_size(@memory) else fail Mistake.bad_memory
   Plan {
     moon: @moon(),
