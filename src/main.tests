@@ -132,6 +132,15 @@ table BadLine  | arguments: Text                                | complaint: Str
   part_best    | "{moon} --stay 1d --best 2.5"                  | "--best has to be a whole number"
 }
 
+test "a search that would never end is refused at once, with the options to look at"
+    with scenarios {
+  with_tool(() => {
+    result = run_command("--gm 96200 --radius 6200 --reach 6.2e12 --depth 4")
+    expect result.exit_code == 2 and result.stdout == "" and not result.stderr.contains("speeds up")
+    expect ["--reach", "--flight", "--steps"].all(option => result.stderr.contains(option))
+  })
+}
+
 test "a bad command line is refused with its reason" with scenarios {
   line = each(BadLine.all)
   with_tool(() => {

@@ -7,7 +7,7 @@ import ./output { Format }
 import ./region { Region }
 import ./search { FinalDepth, Memory, Plan, Samples }
 import ./stay { Flights }
-import ./steps { Count, Steps }
+import ./steps { Count, Steps, max_first_count }
 
 // Within this range, and with a reach of at most a billion radii, no number in a flight overflows.
 type Amount = F64 where 1e-12 <= it <= 1e24, "has to be from 1e-12 to 1e24"
@@ -49,7 +49,7 @@ pub Options is cli.Cli {
 
 pub table Mistake   | message: LogLine {
   bad_memory        | "--memory has to be a size from 4K to 64G, such as 500M"
-  too_many_steps    | "--flight is too long to count its steps"
+  too_many_steps    | "a flight would take over 100000000 steps: lower --reach or --flight, or give --steps"
   stay_and_format   | "--stay can't be used with --format"
   stay_too_long     | "--stay has to be at most 1000000 flights"
   best_without_stay | "--best can't be used without --stay"
@@ -170,5 +170,6 @@ fn Options.flight_seconds(self) -> F64 {
 fn Options.step_count(self) -> Int {
   if @steps is some(steps) { return steps }
   steps_per_second = max(8.0 * @escape_speed() / @radius, 32.0 * @moon().turn_rate)
-  (steps_per_second * @flight_seconds()).ceil().to_int(1) else fail Mistake.too_many_steps
+  (steps_per_second * @flight_seconds()).ceil().to_int(1, max_first_count)
+    else fail Mistake.too_many_steps
 }

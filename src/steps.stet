@@ -3,10 +3,14 @@ import ./keys { Depth }
 
 pub type Count = Int where it >= 1
 
-// A `growing` count is the one for depths 1 to 20.
-pub type Steps = fixed(Count) | growing(Count)
+// A default that's greater than this is taken for a mistake, since its search might never end.
+pub const max_first_count = 100_000_000
 
-// To get deep enough for this to overflow, a search would have to finish flights of 2^58 steps.
+type FirstCount = Int where 1 <= it <= max_first_count
+
+// A `growing` count is the one for depths 1 to 20.
+pub type Steps = fixed(Count) | growing(FirstCount)
+
 pub fn Steps.at(self, depth: Depth) -> Count {
   match self {
     :fixed(count) => count
