@@ -37,7 +37,6 @@ with or without `--best`.
 
 ## Other rules
 - The moon is a point mass with a round surface.
-- Unstable orbits needn't be kept. Only what the samples find is.
 - `--memory` counts everything that grows with the number of boxes, and not the program itself, so
   that the same options stop at the same depth on every machine.
 - Each survivor is one key in a sorted list, stored as its distance from a neighbor's. The table has
@@ -61,8 +60,7 @@ with or without `--best`.
   limit.
 - The rows that `--best` holds count toward `--memory`. If they don't all fit, the depth is flown
   again for the rest, so a very large N costs time, and changes no row.
-- If no box survives a depth, the search stops there, says so and exits with 0. That depth is the
-  last complete one, so `--last` prints only the header.
+- If no box survives a depth, the search stops there, and that depth is the last complete one.
 - `--depth` is at most 60, which is what a key holds. `--memory` is from 4K to 64G, in powers of
   1,024, since boxes have 32-bit numbers. So do samples, and `--samples` is at most 4,096.
 - `--gm`, `--radius`, `--reach` and `--speed` are from 1e-12 to 1e24, and `--reach` is above the

@@ -25,6 +25,11 @@ for options, line in [(f"{TIGHT} --speed 1.25 --depth 20", TRY_MORE),
     result = search(f"{options} --last --format keys")
     assert result.stdout == "depth,key\n" and result.stderr.endswith(line), result.stderr[-80:]
 
+# README.md's example of stable orbits that it takes more samples to find.
+SKIMMING = "--gm 96200 --radius 6200 --reach 6300 --last --format keys"
+assert search(SKIMMING).stdout == "depth,key\n"
+assert search(f"{SKIMMING} --samples 32").stdout.count("\n20,") == 264
+
 # However a search runs out of boxes, it only speaks of its samples, and only suggests more if more
 # are allowed. One that keeps some boxes says neither.
 generator = random.Random(1)
