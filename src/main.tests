@@ -106,6 +106,13 @@ test "a depth that keeps no box still counts its stays, before it says why it st
   })
 }
 
+test "--help advises a small reach" with scenarios {
+  with_tool(() => {
+    help = run_command("--help").stdout.words().list().join(" ")
+    expect help.contains("use the smallest reach that the mission allows")
+  })
+}
+
 table BadLine  | arguments: Text                                | complaint: Str {
   no_moon      | "--reach 5 --radius 1"                         | "--gm is needed"
   negative     | "--gm -1 --radius 1 --reach 5"                 | "--gm: has to be from 1e-12 to 1e24"

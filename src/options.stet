@@ -18,7 +18,9 @@ pub data Options {
   gm: Amount,      // the moon's gravitational parameter, in m^3/s^2
   radius: Amount,  // the moon's radius, in m
   period: Span?,   // the moon's orbital period, which adds its planet's tide
-  reach: Amount,   // paths have to keep x and y within this many m of 0
+  // paths have to keep x and y within this many m of 0; use the smallest reach that the mission
+  // allows, since a larger one hides the orbits near the moon
+  reach: Amount,
   speed: Amount?,  // the largest vx and vy, in m/s (default: about escape speed)
   flight: Span?,   // how long a sample is flown (default: a quarter orbit at --reach)
   // steps in a flight, at every depth (default: enough to skim the surface, and doubled at depths
