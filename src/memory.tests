@@ -122,13 +122,14 @@ test "printing takes no more than that, in any format and at any depth" {
   expect rows == 2 * count
 }
 
-// Each job that has a core holds 64 bytes for each of its paths, and there are at most 64 jobs.
+// Each job that has a core holds 64 bytes for each of its paths, and up to 48 more while it chooses
+// its starts. This has room for 32 such jobs.
 test "stays take a fixed amount of heap, however many boxes and samples there are" {
   (count, samples) = each((survivor_count, 1), (survivor_count / 8, 16), (1, 1 << 18))
 
   // These boxes are far from both the moon and the region's edge, so all of their samples stay.
   survivors = KeyList.of(60, List.filled_by(count, i => u64((0b1_0000_1111 << 52) + i)))
-  flying_bytes = 64 * 64 * min(128 * samples, 2048)
+  flying_bytes = 32 * 128 * min(128 * samples, 2048)
   rows = tasks.isolated(limits: tasks.Limits { memory: printing_bytes + flying_bytes }, () => {
     var printed: Size = 0
     totals = output.write_stays(survivors, Stay { model: still, samples, flights: 1 }, piece => {
